@@ -1,0 +1,23 @@
+# Notes
+
+## Open questions
+- **Which text do the touring desks write?** SPEC.md names no format, and gives no sample. So the
+  library has a small one of its own, which README.md describes, with levels in whole percent.
+- **Does a channel's own line beat its group's?** Some desks say so. Here the desk's overlap rule
+  settles every line of a cue alike. So where the highest level wins, `wash @ 80` and `3 @ 0` in one
+  cue leave channel 3 at 80 if it's in the wash.
+- **Should group definitions reach the other desk?** Here they don't. A written cue names channels,
+  so that the target's overlap rule can't change it.
+
+## Rules that must always hold
+1. Every channel has the same level in every cue after conversion as it had before.
+2. An excerpt looks as it did in the whole show, whatever was on stage before it.
+3. A lamp that a cue sets to zero is never mistaken for one that the cue doesn't mention.
+4. Where groups overlap, the source desk's rule decides, and never the target's.
+5. No cue is lost or moved, and each keeps its number, fade times and label.
+6. Nothing is guessed, rounded or dropped. A line that can't be read, or a lit channel that the
+   target desk doesn't have, stops the conversion.
+
+## Other rules
+- The stage is dark before a file's first cue.
+- The overlap rule works within one cue. A cue can always lower what an earlier cue set.
