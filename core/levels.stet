@@ -46,6 +46,17 @@ pub fn Levels.settings(self) -> List<Setting> {
   settings
 }
 
+// Returns the first channel above `limit` that has a level.
+pub fn Levels.first_above(self, limit: Channel) -> Channel? {
+  for at, step in @steps {
+    if step.level is not none and start_of(@steps, at + 1) - 1 > limit {
+      return max(step.from, limit + 1)
+    }
+  }
+
+  none
+}
+
 // Works out what one cue's settings give each channel. It merges halves, since adding the settings
 // one at a time would take quadratic time on a cue that lists every lamp.
 pub fn settle(settings: [Setting], overlap: Overlap) -> Levels {

@@ -11,3 +11,22 @@ pub data Setting { first: Channel, last: Channel, level: Level } where first <= 
 
 // Which level a channel gets when one cue gives it several.
 pub type Overlap = highest | latest
+
+// What a desk does with a channel that a cue doesn't mention. It goes dark on one that stores
+// `scenes`, and keeps its level on one that stores `changes`.
+pub type Storage = scenes | changes
+
+// A desk's profile. Its channels are numbered from 1 to `channels`.
+pub data Desk { storage: Storage, overlap: Overlap, channels: Channel }
+
+pub type CueNumber = Decimal(3)
+pub type Seconds = Decimal(3)
+
+// How long rising and falling lamps take to reach their levels.
+pub data Fade { up: Seconds, down: Seconds }
+
+// All of a cue but its levels. With no fade, a desk uses its own default. The label may be empty.
+pub data Heading { number: CueNumber, fade: Fade?, label: Text }
+
+// A cue as a desk stores it, with its settings in the order that they were written.
+pub data Cue { heading: Heading, settings: List<Setting> }
