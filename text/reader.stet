@@ -1,0 +1,86 @@
+// Reads a cue file into the cues that it states. README.md describes the format.
+
+import ../core/show { Channel, Cue, CueNumber, Fade, Heading, Level, Seconds, Setting }
+import ./line { Line, split_lines }
+
+data Range { first: Channel, last: Channel } where first <= last
+
+// Reads the file of a desk whose last channel is `channels`.
+pub fn read_cues(text: [u8], channels: Channel) -> List<Cue> {
+  var cues = List<Cue>(), lines = split_lines(text)
+  for edit line in lines {
+    if line.is_at_end() { continue }
+
+    if line.skip_keyword("cue") {
+      heading = read_heading(edit line, cues.last()?.heading.number)
+      cues.push(Cue { heading, settings: [] })
+    } else {
+      edit cue = cues.last() else fail line.error(:outside_cue)
+      ranges = read_selection(edit line, channels)
+      level = read_level(edit line)
+      for range in ranges {
+        cue.settings.push(Setting { first: range.first, last: range.last, level })
+      }
+    }
+
+    if not line.is_at_end() { fail line.error(:extra_text) }
+  }
+
+  cues
+}
+
+// Reads a cue number or a time. It takes no sign or exponent, and never rounds.
+pub fn parse_decimal<D: Decimal>(word: [u8]) -> D? {
+  if not word.all(byte => byte.is_digit() or byte == '.') { return none }
+  D.read(try word.utf8())
+}
+
+fn read_heading(edit line: Line, previous: CueNumber?) -> Heading {
+  number = parse_decimal<CueNumber>(line.word()) else fail line.error(:bad_cue_number)
+
+  // A desk would sort the cues, and that would change which levels each one inherits.
+  if previous is some(earlier) and number <= earlier { fail line.error(:cue_out_of_order) }
+
+  fade: Fade? = if line.skip_keyword("fade") { read_fade(edit line) } else { none }
+  Heading { number, fade, label: line.quoted() else "" }
+}
+
+fn read_fade(edit line: Line) -> Fade {
+  up = read_seconds(edit line)
+  Fade { up, down: if line.skip_sign('/') { read_seconds(edit line) } else { up } }
+}
+
+fn read_seconds(edit line: Line) -> Seconds {
+  parse_decimal<Seconds>(line.word()) else fail line.error(:bad_fade)
+}
+
+fn read_selection(edit line: Line, channels: Channel) -> List<Range> {
+  var ranges = List<Range>()
+  loop {
+    ranges.push(read_range(edit line, channels))
+    if not line.skip_sign(',') { return ranges }
+  }
+}
+
+fn read_range(edit line: Line, channels: Channel) -> Range {
+  first = read_channel(edit line, channels)
+  last = if line.skip_sign('-') { read_channel(edit line, channels) } else { first }
+
+  // 21-3 is as likely to be a slip for 21-30 as for 3-21.
+  if last < first { fail line.error(:backward_range) }
+  Range { first, last }
+}
+
+fn read_channel(edit line: Line, channels: Channel) -> Channel {
+  number = line.word().parse_digits(10) else fail line.error(:bad_channel)
+  if not 1 <= number <= channels { fail line.error(:no_such_channel) }
+  Channel(number)
+}
+
+fn read_level(edit line: Line) -> Level {
+  if not line.skip_sign('@') { fail line.error(:missing_level) }
+  if line.skip_keyword("full") { return 100 }
+  if line.skip_keyword("out") { return 0 }
+  number = line.word().parse_digits(10) else fail line.error(:bad_level)
+  Level.of(number) else fail line.error(:bad_level)
+}

@@ -1,0 +1,74 @@
+import ./line { BadLine }
+
+fn set(first: Channel, last: Channel, level: Level) -> Setting { Setting { first, last, level } }
+
+// Returns where and why a file is refused, on a desk with 48 channels.
+fn refusal(text: [u8]) -> Text {
+  _ = read_cues(text, 48) catch e { return "{e.line}:{e.column} {e.fault.name}" }
+  "accepted"
+}
+
+test "reads headings, ranges and levels" {
+  text = """
+    # Act one
+    cue 1 fade 3/0.25 "Bühne #1"  # A comment
+      1-4, 7 @ 50
+      48@FULL
+
+    CUE 1.5 Fade 2
+      2 - 3 @ out
+    cue 2
+    """
+  expect read_cues(text, 48) == [
+    Cue {
+      heading: Heading { number: 1, fade: Fade { up: 3, down: 0.25 }, label: "Bühne #1" },
+      settings: [set(1, 4, 50), set(7, 7, 50), set(48, 48, 100)],
+    },
+    Cue {
+      heading: Heading { number: 1.5, fade: Fade { up: 2, down: 2 }, label: "" },
+      settings: [set(2, 3, 0)],
+    },
+    Cue { heading: Heading { number: 2, fade: none, label: "" }, settings: [] },
+  ]
+}
+
+test "any system's line ends are read, with or without a byte order mark" {
+  end = each("\n", "\r\n", "\r")
+  text = "{each("", "\u{FEFF}")}# Tour{end}cue 1{end}{end}3 @ 0{end}"
+  expect read_cues(text, 48)[0].settings == [set(3, 3, 0)]
+  expect refusal("{text}oops") == "5:1 bad_channel"
+}
+
+test "a comment may be in any encoding, but a label is UTF-8" {
+  expect refusal(concat(["cue 1 # ", [0xFC]])) == "accepted"
+  expect refusal(concat(["cue 1 \"", [0xFC], "\""])) == "1:7 bad_label"
+}
+
+test refusal {
+  ""                                 => "accepted"
+  "cue"                              => "1:4 bad_cue_number"
+  "cue -1"                           => "1:5 bad_cue_number"
+  "cue 1e3"                          => "1:5 bad_cue_number"
+  "cue 1.0001"                       => "1:5 bad_cue_number"
+  "cue 99999999999999999999"         => "1:5 bad_cue_number"
+  "cue 1.5\ncue 1.50"                => "2:5 cue_out_of_order"
+  "cue 1.9\ncue 1.10"                => "2:5 cue_out_of_order"
+  "cue 1 fade"                       => "1:11 bad_fade"
+  "cue 1 fade 2/"                    => "1:14 bad_fade"
+  "cue 1 fade 1:30"                  => "1:13 extra_text"
+  "cue 1 \"Dawn"                     => "1:7 bad_label"
+  "cue 1 delay 2"                    => "1:7 extra_text"
+  "1 @ 50"                           => "1:1 outside_cue"
+  "cue 1\n1, @ 50"                   => "2:4 bad_channel"
+  "cue 1\n1.5 @ 50"                  => "2:1 bad_channel"
+  "cue 1\n99999999999999999999 @ 50" => "2:1 bad_channel"
+  "cue 1\n0 @ 50"                    => "2:1 no_such_channel"
+  "cue 1\n40-49 @ 50"                => "2:4 no_such_channel"
+  "cue 1\n21-3 @ 50"                 => "2:4 backward_range"
+  "cue 1\n1 2 @ 50"                  => "2:3 missing_level"
+  "cue 1\n1"                         => "2:2 missing_level"
+  "cue 1\n1 @"                       => "2:4 bad_level"
+  "cue 1\n1 @ 101"                   => "2:5 bad_level"
+  "cue 1\n1 @ 2.5"                   => "2:5 bad_level"
+  "cue 1\n1 @ 50 2 @ 60"             => "2:8 extra_text"
+}
