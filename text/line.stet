@@ -7,6 +7,10 @@ pub table Fault    | message: Str {
   bad_fade         | "expected a fade time in seconds, with at most three decimal places"
   bad_label        | "a label has to be UTF-8, and end with a quote on the same line"
   outside_cue      | "levels have to come after a cue line"
+  bad_group_name   | "expected a group's name, which begins with a letter and isn't cue or group"
+  repeated_group   | "there's already a group with this name"
+  missing_members  | "expected = and the group's channels"
+  unknown_group    | "no group with this name has been defined"
   bad_channel      | "expected a channel number"
   no_such_channel  | "the source desk has no such channel"
   backward_range   | "a range has to go upward"
@@ -58,6 +62,14 @@ pub fn Line.word(edit self) -> [u8] {
   rest[..size]
 }
 
+// Reads a name, if that comes next, and returns it in lower case.
+pub fn Line.name(edit self) -> List<u8>? {
+  @skip_blanks()
+  first = try @bytes.get(@position)
+  if not is_letter(first) { return none }
+  @word().lower_ascii()
+}
+
 // Reads `keyword`, in either case, if that's the next word.
 pub fn Line.skip_keyword(edit self, keyword: Str) -> Bool {
   before = @position
@@ -90,6 +102,7 @@ fn Line.skip_blanks(edit self) {
 }
 
 // A point is part of a word, so that a level of 2.5 is refused whole.
-fn is_in_word(byte: u8) -> Bool {
-  byte.is_letter() or byte.is_digit() or byte is '_' | '.' or byte >= 0x80
-}
+fn is_in_word(byte: u8) -> Bool { is_letter(byte) or byte.is_digit() or byte is '_' | '.' }
+
+// Any byte outside ASCII counts, so that a group can be named in any language.
+fn is_letter(byte: u8) -> Bool { byte.is_letter() or byte >= 0x80 }

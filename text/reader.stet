@@ -5,18 +5,24 @@ import ./line { Line, split_lines }
 
 data Range { first: Channel, last: Channel } where first <= last
 
-// Reads the file of a desk whose last channel is `channels`.
+// Each group's channels, under its name in lower case.
+type Groups = Map<List<u8>, List<Range>>
+
+// Reads the file of a desk whose last channel is `channels`. A group becomes its ranges, and
+// overlaps are left as they're written.
 pub fn read_cues(text: [u8], channels: Channel) -> List<Cue> {
-  var cues = List<Cue>(), lines = split_lines(text)
+  var cues = List<Cue>(), groups: Groups = Map(), lines = split_lines(text)
   for edit line in lines {
     if line.is_at_end() { continue }
 
     if line.skip_keyword("cue") {
       heading = read_heading(edit line, cues.last()?.heading.number)
       cues.push(Cue { heading, settings: [] })
+    } else if line.skip_keyword("group") {
+      define_group(edit line, edit groups, channels)
     } else {
       edit cue = cues.last() else fail line.error(:outside_cue)
-      ranges = read_selection(edit line, channels)
+      ranges = read_selection(edit line, groups, channels)
       level = read_level(edit line)
       for range in ranges {
         cue.settings.push(Setting { first: range.first, last: range.last, level })
@@ -54,10 +60,33 @@ fn read_seconds(edit line: Line) -> Seconds {
   parse_decimal<Seconds>(line.word()) else fail line.error(:bad_fade)
 }
 
-fn read_selection(edit line: Line, channels: Channel) -> List<Range> {
+fn define_group(edit line: Line, edit groups: Groups, channels: Channel) {
+  name = line.name() else fail line.error(:bad_group_name)
+  if name == "cue" or name == "group" { fail line.error(:bad_group_name) }
+
+  // Desks differ on whether a new definition changes the cues that came before it.
+  if groups.has(name) { fail line.error(:repeated_group) }
+  if not line.skip_sign('=') { fail line.error(:missing_members) }
+
+  var members = List<Range>()
+  loop {
+    members.push(read_range(edit line, channels))
+    if not line.skip_sign(',') { break }
+  }
+
+  groups[name] = members
+}
+
+fn read_selection(edit line: Line, groups: Groups, channels: Channel) -> List<Range> {
   var ranges = List<Range>()
   loop {
-    ranges.push(read_range(edit line, channels))
+    if line.name() is some(name) {
+      members = groups.get(name) else fail line.error(:unknown_group)
+      ranges.extend(members)
+    } else {
+      ranges.push(read_range(edit line, channels))
+    }
+
     if not line.skip_sign(',') { return ranges }
   }
 }

@@ -32,11 +32,23 @@ test "reads headings, ranges and levels" {
   ]
 }
 
+test "a group stands for its channels, in the order that it's named" {
+  text = """
+    group Front = 1-6, 11
+    cue 1
+      20, FRONT @ 80
+    group bühne_2 = 4-9
+      bühne_2 @ 30
+    """
+  expect read_cues(text, 48)[0].settings
+    == [set(20, 20, 80), set(1, 6, 80), set(11, 11, 80), set(4, 9, 30)]
+}
+
 test "any system's line ends are read, with or without a byte order mark" {
   end = each("\n", "\r\n", "\r")
   text = "{each("", "\u{FEFF}")}# Tour{end}cue 1{end}{end}3 @ 0{end}"
   expect read_cues(text, 48)[0].settings == [set(3, 3, 0)]
-  expect refusal("{text}oops") == "5:1 bad_channel"
+  expect refusal("{text}?") == "5:1 bad_channel"
 }
 
 test "a comment may be in any encoding, but a label is UTF-8" {
@@ -59,6 +71,14 @@ test refusal {
   "cue 1 \"Dawn"                     => "1:7 bad_label"
   "cue 1 delay 2"                    => "1:7 extra_text"
   "1 @ 50"                           => "1:1 outside_cue"
+  "group 1 = 2"                      => "1:7 bad_group_name"
+  "group Cue = 2"                    => "1:7 bad_group_name"
+  "group a = 1\ngroup A = 2"         => "2:7 repeated_group"
+  "group a 1"                        => "1:9 missing_members"
+  "group a ="                        => "1:10 bad_channel"
+  "group a = 49"                     => "1:11 no_such_channel"
+  "group a = 1\ngroup b = a"         => "2:11 bad_channel"
+  "cue 1\na @ 50\ngroup a = 1"       => "2:1 unknown_group"
   "cue 1\n1, @ 50"                   => "2:4 bad_channel"
   "cue 1\n1.5 @ 50"                  => "2:1 bad_channel"
   "cue 1\n99999999999999999999 @ 50" => "2:1 bad_channel"
