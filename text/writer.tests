@@ -1,0 +1,24 @@
+import ../core/show { CueNumber, Fade, Seconds }
+import ./reader { read_cues }
+
+test "channels at one level share a line" {
+  cues = read_cues("cue 010.50 fade 2.0/2\n1-3 @ 50\n4 @ out\n5-5 @ 50\n8-9 @ full\ncue 20", 9)
+  expect write_cues(cues) == "cue 10.5 fade 2\n  8-9 @ 100\n  1-3,5 @ 50\n  4 @ 0\ncue 20\n"
+}
+
+type Thousandths = Int where it >= 0
+
+// The reader gives no other labels.
+type Label = Text where not it.has('"') and not it.has('\n') and not it.has('\r')
+
+test "what's written reads back the same" (
+  number: Thousandths,
+  times: (Thousandths, Thousandths)?,
+  label: Label,
+  settings: List<Setting>,
+) {
+  fade = times.map(((up, down)) => Fade { up: Seconds.units(up), down: Seconds.units(down) })
+  heading = Heading { number: CueNumber.units(number), fade, label }
+  expect read_cues(write_cues([Cue { heading, settings }]), u32.max_value())
+    == [Cue { heading, settings: settings.sorted_by(setting => 100 - setting.level) }]
+}
