@@ -1,0 +1,92 @@
+const scene_desk = Desk { storage: :scenes, overlap: :highest, channels: 24 }
+const change_desk = Desk { storage: :changes, overlap: :latest, channels: 24 }
+
+const tour = """
+  # Two groups share channels 5 and 6.
+  group front = 1-6
+  group side = 5-8, 12
+
+  cue 1 fade 3 "Dawn"
+    front @ 80
+    side @ 30
+  cue 2.5 fade 1/4.5
+    3 @ out
+    20 @ full
+  cue 3
+  """
+
+fn refusal(text: Str, target: Desk, excerpt: Excerpt) -> Text {
+  _ = convert(text, change_desk, target, excerpt) catch problem { return problem.message() }
+  "accepted"
+}
+
+test "scenes become changes" {
+  expect convert(tour, scene_desk, change_desk) == """
+    cue 1 fade 3 "Dawn"
+      1-6 @ 80
+      7-8,12 @ 30
+      9-11,13-24 @ 0
+    cue 2.5 fade 1/4.5
+      20 @ 100
+      1-8,12 @ 0
+    cue 3
+      20 @ 0
+
+    """
+}
+
+test "changes become scenes" {
+  expect convert(tour, change_desk, scene_desk) == """
+    cue 1 fade 3 "Dawn"
+      1-4 @ 80
+      5-8,12 @ 30
+    cue 2.5 fade 1/4.5
+      20 @ 100
+      1-2,4 @ 80
+      5-8,12 @ 30
+    cue 3
+      20 @ 100
+      1-2,4 @ 80
+      5-8,12 @ 30
+
+    """
+}
+
+test "an excerpt carries the levels of the cues before it" {
+  expect convert(tour, change_desk, change_desk, Excerpt { first: 2.5, last: 2.5 }) == """
+    cue 2.5 fade 1/4.5
+      20 @ 100
+      1-2,4 @ 80
+      5-8,12 @ 30
+      3,9-11,13-19,21-24 @ 0
+
+    """
+}
+
+test "a file with no cues converts to none" {
+  expect convert("# To come\n", scene_desk, change_desk) == ""
+}
+
+test "each refusal says what's wrong" {
+  expect refusal("cue 1\n  25 @ 50", scene_desk, Excerpt {})
+    == "line 2, column 3: the source desk has no such channel"
+  expect refusal(tour, scene_desk, Excerpt { first: 2 }) == "the show has no cue 2"
+  expect refusal(tour, scene_desk, Excerpt { last: 3.25 }) == "the show has no cue 3.25"
+  expect refusal(tour, scene_desk, Excerpt { first: 3, last: 2.5 })
+    == "the excerpt's last cue comes before its first"
+  expect refusal(tour, Desk { ..scene_desk, channels: 12 }, Excerpt {})
+    == "cue 2.5 lights channel 20, which the target desk lacks"
+}
+
+test "a smaller desk takes an excerpt that fits it" {
+  expect refusal(tour, Desk { ..scene_desk, channels: 12 }, Excerpt { last: 1 }) == "accepted"
+}
+
+test parse_cue_number {
+  "12.50" => 12.5
+  "0"     => 0
+  ""      => none
+  "."     => none
+  "1.2.3" => none
+  "+1"    => none
+}
