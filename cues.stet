@@ -5,7 +5,7 @@
 must only panic explicitly
 
 import ./core/show { Cue, CueNumber, Desk }
-import ./core/transfer { MissingChannel, transfer }
+import ./core/transfer { MissingChannel, Scene, reconstruct, transfer }
 import ./text/line { BadLine }
 import ./text/reader { parse_decimal, read_cues }
 import ./text/writer { decimal_text, write_cues }
@@ -41,6 +41,11 @@ export fn convert(text: [u8], source: Desk, target: Desk, excerpt: Excerpt = Exc
   }
 
   write_cues(written)
+}
+
+// Reads a cue file of `desk`, and returns what each cue says and what it puts on stage.
+export fn read_scenes(text: [u8], desk: Desk) -> List<Scene> fails Problem {
+  reconstruct(read_file(text, desk), desk)
 }
 
 // Reads a cue number, such as 12.5, as a file would have it.

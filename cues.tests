@@ -1,3 +1,5 @@
+import ./core/show { Setting }
+
 const scene_desk = Desk { storage: :scenes, overlap: :highest, channels: 24 }
 const change_desk = Desk { storage: :changes, overlap: :latest, channels: 24 }
 
@@ -61,6 +63,13 @@ test "an excerpt carries the levels of the cues before it" {
       3,9-11,13-19,21-24 @ 0
 
     """
+}
+
+test "a deliberate zero is told from an unmentioned channel" {
+  scenes = read_scenes("cue 1\n1-2 @ 50\ncue 2\n1 @ 0", change_desk)
+  expect scenes[1].heading.number == 2
+  expect scenes[1].stated == [Setting { first: 1, last: 1, level: 0 }]
+  expect scenes[1].lit == [Setting { first: 2, last: 2, level: 50 }]
 }
 
 test "a file with no cues converts to none" {

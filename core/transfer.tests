@@ -1,5 +1,3 @@
-import ./show { Heading }
-
 const scene_desk = Desk { storage: :scenes, overlap: :highest, channels: 8 }
 const change_desk = Desk { storage: :changes, overlap: :latest, channels: 8 }
 
