@@ -1,0 +1,4 @@
+# name   stores   overlap  channels
+touring  changes  latest   24
+house    scenes   highest  24
+studio   changes  highest  12

@@ -1,0 +1,125 @@
+// Converts a cue file from one desk to another, and prints the result. This program keeps the files
+// and the desks' profiles, and the library does the rest.
+#include <errno.h>
+#include <stdarg.h>
+#include <stdio.h>
+#include <stdlib.h>
+#include <string.h>
+
+#include "cues.h"
+
+enum { REFUSED = 1, BAD_USAGE = 2 };
+
+static const char USAGE[] = "usage: cue-transfer PROFILES SOURCE TARGET FILE [FIRST_CUE [LAST_CUE]]";
+static const char BLANKS[] = " \t\r\n";
+
+__attribute__((noreturn, format(printf, 2, 3))) static void quit(int status, const char *format, ...) {
+  va_list arguments;
+  va_start(arguments, format);
+  vfprintf(stderr, format, arguments);
+  va_end(arguments);
+  fputc('\n', stderr);
+  exit(status);
+}
+
+static FILE *open_file(const char *path) {
+  FILE *file = fopen(path, "rb");
+  if (!file) quit(REFUSED, "%s: %s", path, strerror(errno));
+  return file;
+}
+
+// The caller frees the result's data.
+static cues_Bytes read_file(const char *path) {
+  FILE *file = open_file(path);
+  uint8_t *data = NULL;
+  size_t size = 0;
+  for (size_t capacity = 4096;; capacity *= 2) {
+    data = realloc(data, capacity);
+    if (!data) quit(REFUSED, "%s: out of memory", path);
+    size += fread(data + size, 1, capacity - size, file);
+    if (size < capacity) break;
+  }
+  if (ferror(file)) quit(REFUSED, "%s: %s", path, strerror(errno));
+  fclose(file);
+  return (cues_Bytes){data, size};
+}
+
+// Reads what follows a desk's name, in the line that strtok is splitting.
+static bool parse_profile(cues_Desk *desk) {
+  const char *storage = strtok(NULL, BLANKS);
+  const char *overlap = strtok(NULL, BLANKS);
+  const char *channels = strtok(NULL, BLANKS);
+  if (!channels || strtok(NULL, BLANKS)) return false;
+
+  if (strcmp(storage, "scenes") == 0) desk->storage = cues_Storage_scenes;
+  else if (strcmp(storage, "changes") == 0) desk->storage = cues_Storage_changes;
+  else return false;
+
+  if (strcmp(overlap, "highest") == 0) desk->overlap = cues_Overlap_highest;
+  else if (strcmp(overlap, "latest") == 0) desk->overlap = cues_Overlap_latest;
+  else return false;
+
+  char *end;
+  long long count = strtoll(channels, &end, 10);
+  if (*end || count < 1 || count > UINT32_MAX) return false;
+  desk->channels = (uint32_t)count;
+  return true;
+}
+
+static cues_Desk find_desk(const char *path, const char *name) {
+  FILE *file = open_file(path);
+  cues_Desk desk = {0};
+  bool is_found = false;
+  char *line = NULL;
+  size_t capacity = 0;
+  for (long number = 1; getline(&line, &capacity, file) >= 0; number++) {
+    line[strcspn(line, "#")] = '\0';
+    const char *word = strtok(line, BLANKS);
+    if (!word || strcmp(word, name) != 0) continue;
+    if (is_found) quit(REFUSED, "%s: line %ld: %s already has a profile", path, number, name);
+    if (!parse_profile(&desk))
+      quit(REFUSED, "%s: line %ld: expected NAME scenes|changes highest|latest CHANNELS", path, number);
+    is_found = true;
+  }
+  if (!feof(file)) quit(REFUSED, "%s: %s", path, strerror(errno));
+  free(line);
+  fclose(file);
+  if (!is_found) quit(REFUSED, "%s: no desk is named %s", path, name);
+  return desk;
+}
+
+static cues_Decimal3OrNone cue_argument(const char *text) {
+  cues_Decimal3OrNone number = cues_parse_cue_number((cues_Bytes){(const uint8_t *)text, strlen(text)});
+  if (!number.is_some) quit(BAD_USAGE, "%s isn't a cue number", text);
+  return number;
+}
+
+int main(int argc, char **argv) {
+  if (argc < 5 || argc > 7) quit(BAD_USAGE, "%s", USAGE);
+  cues_Excerpt excerpt = {0};
+  if (argc > 5) excerpt.first = cue_argument(argv[5]);
+  if (argc > 6) excerpt.last = cue_argument(argv[6]);
+
+  cues_Desk source = find_desk(argv[1], argv[2]);
+  cues_Desk target = find_desk(argv[1], argv[3]);
+  const char *path = argv[4];
+  cues_Bytes text = read_file(path);
+
+  // Plain cues_convert would abort the process if memory ran out.
+  cues_TextOrProblem result;
+  if (cues_try_convert(NULL, text, &source, &target, &excerpt, &result) != cues_RETURNED)
+    quit(REFUSED, "%s: %s", path, cues_stopped());
+  free((void *)text.data);
+
+  if (result.kind == cues_TextOrProblem_failed) {
+    cues_Text message = cues_Problem_message(&result.failed);
+    fprintf(stderr, "%s: %.*s\n", path, (int)message.size, message.data);
+    cues_drop_Text(&message);
+    return REFUSED;
+  }
+
+  if (result.ok.size > 0) fwrite(result.ok.data, 1, result.ok.size, stdout);
+  if (fflush(stdout) != 0 || ferror(stdout)) quit(REFUSED, "can't write the cues: %s", strerror(errno));
+  cues_drop_Text(&result.ok);
+  return 0;
+}

@@ -1,0 +1,79 @@
+#!/bin/sh
+# Tests the cue-transfer program whose path is given. It runs in the package's folder.
+set -eu
+program=$1
+work=$(mktemp -d)
+trap 'rm -r "$work"' EXIT
+
+# Expects the conversion to print what's on standard input.
+prints() {
+  "$program" "$@" >"$work/out"
+  diff - "$work/out"
+}
+
+# Expects an exit status and a message, and no cues.
+refuses() {
+  wanted=$1 message=$2
+  shift 2
+  status=0
+  "$program" "$@" >"$work/out" 2>"$work/error" || status=$?
+  echo "$wanted $message" >"$work/wanted"
+  echo "$status $(cat "$work/error")" | diff "$work/wanted" -
+  diff /dev/null "$work/out"
+}
+
+desks=demo/desks.txt
+tour=demo/tour.cues
+
+prints $desks touring house $tour <<END
+cue 1 fade 3 "Dawn"
+  1-4 @ 80
+  5-8,12 @ 30
+cue 2.5 fade 1/4.5
+  20 @ 100
+  1-2,4 @ 80
+  5-8,12 @ 30
+cue 3 "Blackout"
+END
+
+prints $desks house touring $tour 2.5 <<END
+cue 2.5 fade 1/4.5
+  20 @ 100
+  1-19,21-24 @ 0
+cue 3 "Blackout"
+  20 @ 0
+END
+
+prints $desks house studio $tour 1 1 <<END
+cue 1 fade 3 "Dawn"
+  1-6 @ 80
+  7-8,12 @ 30
+  9-11 @ 0
+END
+
+prints $desks house touring /dev/null </dev/null
+
+refuses 2 "usage: cue-transfer PROFILES SOURCE TARGET FILE [FIRST_CUE [LAST_CUE]]" $desks
+refuses 2 "two isn't a cue number" $desks touring house $tour two
+refuses 1 "$tour: the show has no cue 2" $desks touring house $tour 2
+refuses 1 "$tour: cue 2.5 lights channel 20, which the target desk lacks" $desks touring studio $tour
+refuses 1 "$tour: line 10, column 3: the source desk has no such channel" $desks studio house $tour
+refuses 1 "$desks: no desk is named opera" $desks touring opera $tour
+refuses 1 "$work/none: No such file or directory" $desks touring house "$work/none"
+refuses 1 "demo: Is a directory" $desks touring house demo
+
+for profile in "scenes highest" "scenes highest 0" "scenes highest 4294967296" "scenes highest 24x" \
+  "scenes lowest 24" "cues highest 24" "scenes highest 24 48"; do
+  echo "a $profile" >"$work/desks"
+  refuses 1 "$work/desks: line 1: expected NAME scenes|changes highest|latest CHANNELS" "$work/desks" a a $tour
+done
+
+printf 'a scenes highest 24\na changes highest 24\n' >"$work/desks"
+refuses 1 "$work/desks: line 2: a already has a profile" "$work/desks" a a $tour
+
+# A full disk mustn't pass for a finished file.
+if [ -w /dev/full ]; then
+  status=0
+  "$program" $desks touring house $tour >/dev/full 2>/dev/null || status=$?
+  [ $status = 1 ]
+fi
