@@ -11,3 +11,6 @@ compile() {
 
 compile hosts/c/cue_transfer.c dist/cue-transfer
 sh hosts/c/test_caller.sh dist/cue-transfer
+
+compile hosts/c/test_library.c dist/test-library
+dist/test-library

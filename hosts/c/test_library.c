@@ -1,0 +1,114 @@
+// Tests what C sees of the library, and converts a very large show.
+#include <stdio.h>
+#include <stdlib.h>
+#include <string.h>
+
+#include "cues.h"
+
+#define EXPECT(condition) \
+  ((condition) ? (void)0 : (fprintf(stderr, "%s:%d: failed: %s\n", __FILE__, __LINE__, #condition), exit(1)))
+
+enum { CHANNELS = 32768, CUES = 1000, MOVES_PER_CUE = 20 };
+
+static const cues_Desk SCENE_DESK = {.storage = cues_Storage_scenes, .overlap = cues_Overlap_highest, .channels = CHANNELS};
+static const cues_Desk CHANGE_DESK = {.storage = cues_Storage_changes, .overlap = cues_Overlap_latest, .channels = CHANNELS};
+static const cues_Excerpt WHOLE_SHOW = {0};
+
+static cues_Bytes bytes_of(const char *data, size_t size) { return (cues_Bytes){(const uint8_t *)data, size}; }
+static cues_Bytes string(const char *text) { return bytes_of(text, strlen(text)); }
+
+static bool is_only(cues_SettingList settings, uint32_t channel, uint8_t level) {
+  return settings.size == 1 && settings.data[0].first == channel && settings.data[0].last == channel &&
+         settings.data[0].level == level;
+}
+
+static void test_scenes(void) {
+  cues_Bytes text = string("cue 1\n1-2 @ 50\ncue 1.5 fade 2/0.5 \"Dusk\"\n1 @ 0");
+  cues_SceneListOrProblem scenes = cues_read_scenes(text, &CHANGE_DESK);
+  EXPECT(scenes.kind == cues_SceneListOrProblem_ok && scenes.ok.size == 2);
+
+  const cues_Scene *dusk = &scenes.ok.data[1];
+  EXPECT(dusk->heading.number == 1500);
+  EXPECT(dusk->heading.fade.is_some && dusk->heading.fade.value.up == 2000 && dusk->heading.fade.value.down == 500);
+  EXPECT(dusk->heading.label.size == 4 && memcmp(dusk->heading.label.data, "Dusk", 4) == 0);
+  EXPECT(is_only(dusk->stated, 1, 0));
+  EXPECT(is_only(dusk->lit, 2, 50));
+  cues_drop_SceneList(&scenes.ok);
+}
+
+static void test_bytes_that_are_not_text(void) {
+  cues_TextOrProblem result = cues_convert(bytes_of("cue 1\n1 @ 5\0\xff", 13), &SCENE_DESK, &CHANGE_DESK, &WHOLE_SHOW);
+  EXPECT(result.kind == cues_TextOrProblem_failed && result.failed.kind == cues_Problem_bad_line);
+  cues_BadLine bad = result.failed.bad_line;
+  EXPECT(bad.line == 2 && bad.column == 6 && bad.fault == cues_Fault_extra_text);
+}
+
+static void test_desk_without_channels(void) {
+  cues_Desk blank = {0};
+  cues_TextOrProblem result;
+  EXPECT(cues_try_convert(NULL, string("cue 1"), &SCENE_DESK, &blank, &WHOLE_SHOW, &result) != cues_RETURNED);
+}
+
+// The level of each channel in each cue of the large show, with channel 1 first.
+static uint8_t levels[CUES][CHANNELS];
+
+// Makes a show for CHANGE_DESK, and fills in `levels`. Its first cue has a line for every channel.
+// The caller frees the result's data.
+static cues_Bytes make_large_show(void) {
+  char *text;
+  size_t size;
+  FILE *file = open_memstream(&text, &size);
+  EXPECT(file);
+  srand(1);
+  for (int cue = 0; cue < CUES; cue++) {
+    fprintf(file, "cue %d\n", cue);
+    if (cue > 0) memcpy(levels[cue], levels[cue - 1], CHANNELS);
+    for (int move = 0; move < (cue == 0 ? CHANNELS : MOVES_PER_CUE); move++) {
+      int width = cue == 0 ? 1 : 1 + rand() % 8;
+      int start = cue == 0 ? move : rand() % (CHANNELS - width + 1);
+      int level = rand() % 4 == 0 ? 0 : rand() % 101;
+      fprintf(file, "%d-%d @ %d\n", start + 1, start + width, level);
+      memset(&levels[cue][start], level, width);
+    }
+  }
+  EXPECT(fclose(file) == 0);
+  return bytes_of(text, size);
+}
+
+// Expects a file to have the large show's levels, from cue `first` to the end.
+static void expect_levels(cues_Text text, const cues_Desk *desk, size_t first) {
+  cues_SceneListOrProblem scenes = cues_read_scenes(bytes_of(text.data, text.size), desk);
+  EXPECT(scenes.kind == cues_SceneListOrProblem_ok && scenes.ok.size == CUES - first);
+  for (size_t at = 0; at < scenes.ok.size; at++) {
+    uint8_t stage[CHANNELS] = {0};
+    cues_SettingList lit = scenes.ok.data[at].lit;
+    for (const cues_Setting *setting = lit.data; setting < lit.data + lit.size; setting++)
+      memset(&stage[setting->first - 1], setting->level, setting->last - setting->first + 1);
+    EXPECT(memcmp(stage, levels[first + at], CHANNELS) == 0);
+  }
+  cues_drop_SceneList(&scenes.ok);
+}
+
+static void test_large_show(void) {
+  cues_Bytes show = make_large_show();
+  cues_TextOrProblem scenes = cues_convert(show, &CHANGE_DESK, &SCENE_DESK, &WHOLE_SHOW);
+  EXPECT(scenes.kind == cues_TextOrProblem_ok);
+  expect_levels(scenes.ok, &SCENE_DESK, 0);
+
+  cues_Excerpt second_half = {.first = {.is_some = true, .value = CUES / 2 * 1000}};
+  cues_TextOrProblem changes = cues_convert(bytes_of(scenes.ok.data, scenes.ok.size), &SCENE_DESK, &CHANGE_DESK, &second_half);
+  EXPECT(changes.kind == cues_TextOrProblem_ok);
+  expect_levels(changes.ok, &CHANGE_DESK, CUES / 2);
+
+  cues_drop_Text(&changes.ok);
+  cues_drop_Text(&scenes.ok);
+  free((void *)show.data);
+}
+
+int main(void) {
+  test_scenes();
+  test_bytes_that_are_not_text();
+  test_desk_without_channels();
+  test_large_show();
+  return 0;
+}
