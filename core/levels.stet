@@ -1,6 +1,7 @@
 // Gives each channel a level or none. Only the channels where that changes are stored, so a wide
 // range costs no more than a single lamp.
 
+import ./meaning { ascends, stated_level }
 import ./show { Channel, Level, Overlap, Setting }
 
 const last_channel: Channel = u32.max_value()
@@ -9,21 +10,54 @@ const last_channel: Channel = u32.max_value()
 data Step { from: Channel, level: Level? }
 
 pub type Levels { steps: List<Step> }
+  claim is_in_order(@steps)
+
+pub spec fn Levels.get(self, channel: Channel) -> Level? { level_in(@steps, channel) }
 
 // No channel has a level.
-pub fn Levels.new() -> Levels { Levels { steps: [] } }
+pub fn Levels.new() -> Levels {
+  claim every channel: Channel { result.get(channel) is none }
+
+  Levels { steps: [] }
+}
 
 pub fn Levels.of(setting: Setting) -> Levels {
+  claim every channel: Channel {
+    result.get(channel)
+      == if setting.first <= channel <= setting.last { setting.level } else { none }
+  }
+
   start = Step { from: setting.first, level: setting.level }
   if setting.last == last_channel { return Levels { steps: [start] } }
   Levels { steps: [start, Step { from: setting.last + 1, level: none }] }
 }
 
-// Combines each channel's two levels. `combine` has to give none for a channel that has neither.
+// Combines each channel's two levels.
 pub fn Levels.merge(self, other: Levels, combine: pure fn(Level?, Level?) -> Level?) -> Levels {
+  proved require combine(none, none) is none
+  claim every channel: Channel {
+    result.get(channel) == combine(@get(channel), other.get(channel))
+  }
+
   var steps = List<Step>(), mine = 0, theirs = 0
   steps.reserve(@steps.size + other.steps.size)
   while mine < @steps.size or theirs < other.steps.size {
+    invariant 0 <= mine <= @steps.size and 0 <= theirs <= other.steps.size
+    invariant is_in_order(steps)
+    invariant every step in steps {
+      step.from < min(start_of(@steps, mine), start_of(other.steps, theirs))
+    }
+
+    invariant mine == 0 or @steps[mine - 1].from < start_of(other.steps, theirs)
+    invariant theirs == 0 or other.steps[theirs - 1].from < start_of(@steps, mine)
+    invariant every channel: Channel {
+      level_in(steps, channel)
+        == combine(level_in(@steps[..mine], channel), level_in(other.steps[..theirs], channel))
+    }
+
+    invariant level_before(steps, steps.size)
+      == combine(level_before(@steps, mine), level_before(other.steps, theirs))
+
     from = min(start_of(@steps, mine), start_of(other.steps, theirs))
     if start_of(@steps, mine) == from { mine += 1 }
     if start_of(other.steps, theirs) == from { theirs += 1 }
@@ -37,8 +71,22 @@ pub fn Levels.merge(self, other: Levels, combine: pure fn(Level?, Level?) -> Lev
 
 // Returns the channels that have a level, as ranges in ascending order.
 pub fn Levels.settings(self) -> List<Setting> {
+  claim ascends(result)
+  claim every channel: Channel, overlap: Overlap {
+    stated_level(result, overlap, channel) == @get(channel)
+  }
+
   var settings = List<Setting>()
   for at, step in @steps {
+    invariant ascends(settings)
+    invariant every setting in settings { setting.last < start_of(@steps, at) }
+    invariant every channel: Channel, overlap: Overlap {
+      stated_level(settings, overlap, channel)
+        == if channel < start_of(@steps, at) { @get(channel) } else { none }
+    }
+
+    proof lasts_until_next(@steps, at + 1)
+
     level = step.level else continue
     settings.push(Setting { first: step.from, last: Channel(start_of(@steps, at + 1) - 1), level })
   }
@@ -48,7 +96,18 @@ pub fn Levels.settings(self) -> List<Setting> {
 
 // Returns the first channel above `limit` that has a level.
 pub fn Levels.first_above(self, limit: Channel) -> Channel? {
+  claim if result is some(channel) { channel > limit and @get(channel) is not none }
+  claim if result is none {
+    every channel: Channel { channel <= limit or @get(channel) is none }
+  }
+
   for at, step in @steps {
+    invariant every channel: Channel {
+      if limit < channel < start_of(@steps, at) { @get(channel) is none }
+    }
+
+    proof lasts_until_next(@steps, at + 1)
+
     if step.level is not none and start_of(@steps, at + 1) - 1 > limit {
       return max(step.from, limit + 1)
     }
@@ -61,6 +120,9 @@ pub fn Levels.first_above(self, limit: Channel) -> Channel? {
 // one at a time would take quadratic time on a cue that lists every lamp.
 pub fn settle(settings: [Setting], overlap: Overlap) -> Levels {
   decreases settings.size
+  claim every channel: Channel {
+    result.get(channel) == stated_level(settings, overlap, channel)
+  }
 
   if settings.is_empty() { return Levels.new() }
   if settings.size == 1 { return Levels.of(settings[0]) }
@@ -68,6 +130,13 @@ pub fn settle(settings: [Setting], overlap: Overlap) -> Levels {
   half = settings.size / 2
   earlier = settle(settings[..half], overlap)
   later = settle(settings[half..], overlap)
+  prove every channel: Channel {
+    stated_level(settings, overlap, channel)
+      == winner(earlier.get(channel), later.get(channel), overlap)
+  } by {
+    settles_in_halves(settings, half, overlap, channel)
+  }
+
   earlier.merge(later, (a, b) => winner(a, b, overlap))
 }
 
@@ -89,4 +158,41 @@ fn level_before(steps: [Step], at: Size) -> Level? {
   require at <= steps.size
 
   if at == 0 { none } else { steps[at - 1].level }
+}
+
+spec fn is_in_order(steps: [Step]) -> Bool {
+  every i in 0..steps.size {
+    every j in i + 1..steps.size { steps[i].from < steps[j].from }
+  }
+}
+
+spec fn level_in(steps: [Step], channel: Int) -> Level? {
+  last = steps.last() else return none
+  if last.from <= channel { last.level } else { level_in(steps[..steps.size - 1], channel) }
+}
+
+// The channels just before step `next` have the level of the step before it.
+proof fn lasts_until_next(steps: [Step], next: Size) {
+  require is_in_order(steps), next <= steps.size
+  claim every channel: Channel {
+    if (next == 0 or steps[next - 1].from <= channel)
+        and (next == steps.size or channel < steps[next].from) {
+      level_in(steps, channel) == if next == 0 { none } else { steps[next - 1].level }
+    }
+  }
+
+  if next < steps.size { lasts_until_next(steps[..steps.size - 1], next) }
+}
+
+proof fn settles_in_halves(settings: [Setting], half: Size, overlap: Overlap, channel: Channel) {
+  require half <= settings.size
+  claim stated_level(settings, overlap, channel) == winner(
+    stated_level(settings[..half], overlap, channel),
+    stated_level(settings[half..], overlap, channel),
+    overlap,
+  )
+
+  if half < settings.size {
+    settles_in_halves(settings[..settings.size - 1], half, overlap, channel)
+  }
 }
