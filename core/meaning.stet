@@ -1,7 +1,7 @@
 // What cues mean, one channel at a time. The claims are stated in these terms, and nothing here is
 // built into the library.
 
-import ./show { Level, Overlap, Setting }
+import ./show { Cue, Desk, Level, Overlap, Setting }
 
 pub spec fn covers(setting: Setting, channel: Int) -> Bool {
   setting.first <= channel <= setting.last
@@ -24,4 +24,23 @@ pub spec fn ascends(settings: [Setting]) -> Bool {
   every i in 0..settings.size {
     every j in i + 1..settings.size { settings[i].last < settings[j].first }
   }
+}
+
+// A channel's level once `desk` has run the cues, if it was at `opening` before them.
+pub spec fn level_after(cues: [Cue], desk: Desk, channel: Int, opening: Level) -> Level {
+  last = cues.last() else return opening
+  stated_level(last.settings, desk.overlap, channel) else match desk.storage {
+    :scenes => 0
+    :changes => level_after(cues[..cues.size - 1], desk, channel, opening)
+  }
+}
+
+// A channel's level in the cue at position `at` of a show, which opens on a dark stage.
+pub spec fn level_in_show(cues: [Cue], at: Int, desk: Desk, channel: Int) -> Level {
+  if 0 <= at < cues.size { level_after(cues[..at + 1], desk, channel, 0) } else { 0 }
+}
+
+// How a scene holds a level: a dark channel has none.
+pub spec fn if_lit(level: Level) -> Level? {
+  if level > 0 { level } else { none }
 }

@@ -1,6 +1,7 @@
 // Reconstructs what each cue puts on stage, and stores that as another desk would.
 
 import ./levels { Levels, settle }
+import ./meaning { ascends, if_lit, level_after, level_in_show, stated_level }
 import ./show { Channel, Cue, CueNumber, Desk, Heading, Level, Setting, Storage }
 
 // A cue lights a channel that the target desk doesn't have.
@@ -17,8 +18,15 @@ pub data Scene {
 
 // Plays the cues on `desk`, from a dark stage.
 pub fn reconstruct(cues: [Cue], desk: Desk) -> List<Scene> {
+  claim result.size == cues.size
+  claim every at in 0..cues.size { shows(result[at], cues, at, desk) }
+
   var scenes = List<Scene>(), scene = Levels.new()
-  for cue in cues {
+  for at, cue in cues {
+    invariant scenes.size == at
+    invariant holds(scene, cues, at - 1, desk)
+    invariant every done in 0..at { shows(scenes[done], cues, done, desk) }
+
     stated = settle(cue.settings, desk.overlap)
     scene = play(scene, stated, desk.storage)
     scenes.push(Scene { heading: cue.heading, stated: stated.settings(), lit: scene.settings() })
@@ -30,11 +38,72 @@ pub fn reconstruct(cues: [Cue], desk: Desk) -> List<Scene> {
 // Returns cues that look on `target` as those from `start` on do on `source`. The cues before
 // `start` are only played, for the levels that they leave behind.
 pub fn transfer(cues: [Cue], start: Size, source: Desk, target: Desk) -> List<Cue> {
+  require start <= cues.size
+
+  // Every cue is kept, and every channel has its level in it, whatever was on stage before.
+  claim if succeeds { result.size == cues.size - start }
+  claim if succeeds {
+    every at in 0..result.size { result[at].heading == cues[start + at].heading }
+  }
+
+  claim if succeeds {
+    every at in 0..result.size {
+      every channel: Channel, opening: Level {
+        level_after(
+          result[..at + 1],
+          target,
+          channel,
+          if channel <= target.channels { opening } else { 0 },
+        ) == level_in_show(cues, start + at, source, channel)
+      }
+    }
+  }
+
+  // No cue names a channel twice, so the target's overlap rule never comes into play. Nor does it
+  // name one that the target lacks.
+  claim if succeeds {
+    every cue in result { fits(cue, target) }
+  }
+
+  // After its first cue, a desk that stores changes is given the changes and nothing else.
+  claim if succeeds and target.storage is :changes {
+    every at in 1..result.size { names_changes(result[at], cues, start + at, source) }
+  }
+
+  // It refuses exactly when a lit channel would be lost.
+  claim fails == any at in start..cues.size { lights_above(cues, at, source, target.channels) }
+
   var written = List<Cue>(), before = Levels.new()
   for at, cue in cues {
+    invariant holds(before, cues, at - 1, source)
+    invariant written.size == max(at - start, 0)
+    invariant every done in start..at { not lights_above(cues, done, source, target.channels) }
+    invariant if target.storage is :changes {
+      every done in 1..written.size { names_changes(written[done], cues, start + done, source) }
+    }
+
+    invariant every done in 0..written.size {
+      written[done].heading == cues[start + done].heading and fits(written[done], target)
+    }
+
+    invariant every done in 0..written.size {
+      every channel: Channel, opening: Level {
+        level_after(
+          written[..done + 1],
+          target,
+          channel,
+          if channel <= target.channels { opening } else { 0 },
+        ) == level_in_show(cues, start + done, source, channel)
+      }
+    }
+
     scene = play(before, settle(cue.settings, source.overlap), source.storage)
     if at >= start {
       if scene.first_above(target.channels) is some(channel) {
+        prove lights_above(cues, at, source, target.channels) by {
+          prove level_in_show(cues, at, source, channel) > 0
+        }
+
         fail MissingChannel { cue: cue.heading.number, channel }
       }
 
@@ -77,4 +146,45 @@ fn changes(before: Levels, after: Levels) -> List<Setting> {
 
 fn changed_level(before: Level?, after: Level?) -> Level? {
   if before == after { none } else { after else 0 }
+}
+
+// `scene` is what the cue at position `at` puts on stage.
+spec fn holds(scene: Levels, cues: [Cue], at: Int, desk: Desk) -> Bool {
+  every channel: Channel {
+    scene.get(channel) == if_lit(level_in_show(cues, at, desk, channel))
+  }
+}
+
+// `scene` says what the cue at position `at` states and lights.
+spec fn shows(scene: Scene, cues: [Cue], at: Int, desk: Desk) -> Bool {
+  0 <= at < cues.size
+    and scene.heading == cues[at].heading
+    and ascends(scene.stated)
+    and ascends(scene.lit)
+    and every channel: Channel {
+      stated_level(scene.stated, desk.overlap, channel)
+          == stated_level(cues[at].settings, desk.overlap, channel)
+        and stated_level(scene.lit, desk.overlap, channel)
+          == if_lit(level_in_show(cues, at, desk, channel))
+    }
+}
+
+spec fn fits(cue: Cue, desk: Desk) -> Bool {
+  ascends(cue.settings) and every channel: Channel {
+    channel <= desk.channels or stated_level(cue.settings, desk.overlap, channel) is none
+  }
+}
+
+// `cue` mentions just the channels that change at position `at`.
+spec fn names_changes(cue: Cue, cues: [Cue], at: Int, desk: Desk) -> Bool {
+  every channel: Channel {
+    (stated_level(cue.settings, desk.overlap, channel) is none)
+      == (level_in_show(cues, at, desk, channel) == level_in_show(cues, at - 1, desk, channel))
+  }
+}
+
+spec fn lights_above(cues: [Cue], at: Int, desk: Desk, limit: Channel) -> Bool {
+  any channel: Channel {
+    channel > limit and level_in_show(cues, at, desk, channel) > 0
+  }
 }
