@@ -57,6 +57,20 @@ fn read_file(text: [u8], desk: Desk) -> List<Cue> {
 
 // Returns the position of the excerpt's first cue, and the one after its last.
 fn locate(cues: [Cue], excerpt: Excerpt) -> (Size, Size) {
+  claim if succeeds and result is (from, to) {
+    from <= to <= cues.size
+      and (if excerpt.first is some(number) {
+        from < to and cues[from].heading.number == number
+      } else {
+        from == 0
+      })
+      and (if excerpt.last is some(number) {
+        from < to and cues[to - 1].heading.number == number
+      } else {
+        to == cues.size
+      })
+  }
+
   start = if excerpt.first is some(first) { position_of(cues, first) } else { 0 }
   last = excerpt.last else return (start, cues.size)
   end = position_of(cues, last) + 1
