@@ -36,7 +36,6 @@ pub proof fn no_lamp_lights_by_itself(cues: [Cue], desk: Desk, channel: Channel)
   claim level_after(cues, desk, channel, 0) == 0
 
   if cues.last() is some(last) {
-    only_silence_is_unmentioned(last.settings, desk.overlap, channel)
     no_lamp_lights_by_itself(cues[..cues.size - 1], desk, channel)
   }
 }

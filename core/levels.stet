@@ -42,21 +42,18 @@ pub fn Levels.merge(self, other: Levels, combine: pure fn(Level?, Level?) -> Lev
   var steps = List<Step>(), mine = 0, theirs = 0
   steps.reserve(@steps.size + other.steps.size)
   while mine < @steps.size or theirs < other.steps.size {
-    invariant 0 <= mine <= @steps.size and 0 <= theirs <= other.steps.size
-    invariant is_in_order(steps)
     invariant every step in steps {
       step.from < min(start_of(@steps, mine), start_of(other.steps, theirs))
     }
 
     invariant mine == 0 or @steps[mine - 1].from < start_of(other.steps, theirs)
     invariant theirs == 0 or other.steps[theirs - 1].from < start_of(@steps, mine)
+
+    // The steps so far are the merge of the steps that have been read.
     invariant every channel: Channel {
       level_in(steps, channel)
         == combine(level_in(@steps[..mine], channel), level_in(other.steps[..theirs], channel))
     }
-
-    invariant level_before(steps, steps.size)
-      == combine(level_before(@steps, mine), level_before(other.steps, theirs))
 
     from = min(start_of(@steps, mine), start_of(other.steps, theirs))
     if start_of(@steps, mine) == from { mine += 1 }
@@ -78,14 +75,11 @@ pub fn Levels.settings(self) -> List<Setting> {
 
   var settings = List<Setting>()
   for at, step in @steps {
-    invariant ascends(settings)
     invariant every setting in settings { setting.last < start_of(@steps, at) }
     invariant every channel: Channel, overlap: Overlap {
       stated_level(settings, overlap, channel)
         == if channel < start_of(@steps, at) { @get(channel) } else { none }
     }
-
-    proof lasts_until_next(@steps, at + 1)
 
     level = step.level else continue
     settings.push(Setting { first: step.from, last: Channel(start_of(@steps, at + 1) - 1), level })
@@ -105,8 +99,6 @@ pub fn Levels.first_above(self, limit: Channel) -> Channel? {
     invariant every channel: Channel {
       if limit < channel < start_of(@steps, at) { @get(channel) is none }
     }
-
-    proof lasts_until_next(@steps, at + 1)
 
     if step.level is not none and start_of(@steps, at + 1) - 1 > limit {
       return max(step.from, limit + 1)
@@ -171,19 +163,7 @@ spec fn level_in(steps: [Step], channel: Int) -> Level? {
   if last.from <= channel { last.level } else { level_in(steps[..steps.size - 1], channel) }
 }
 
-// The channels just before step `next` have the level of the step before it.
-proof fn lasts_until_next(steps: [Step], next: Size) {
-  require is_in_order(steps), next <= steps.size
-  claim every channel: Channel {
-    if (next == 0 or steps[next - 1].from <= channel)
-        and (next == steps.size or channel < steps[next].from) {
-      level_in(steps, channel) == if next == 0 { none } else { steps[next - 1].level }
-    }
-  }
-
-  if next < steps.size { lasts_until_next(steps[..steps.size - 1], next) }
-}
-
+// Either rule gives the same answer wherever the settings are split.
 proof fn settles_in_halves(settings: [Setting], half: Size, overlap: Overlap, channel: Channel) {
   require half <= settings.size
   claim stated_level(settings, overlap, channel) == winner(

@@ -82,27 +82,10 @@ pub fn transfer(cues: [Cue], start: Size, source: Desk, target: Desk) -> List<Cu
       every done in 1..written.size { names_changes(written[done], cues, start + done, source) }
     }
 
-    invariant every done in 0..written.size {
-      written[done].heading == cues[start + done].heading and fits(written[done], target)
-    }
-
-    invariant every done in 0..written.size {
-      every channel: Channel, opening: Level {
-        level_after(
-          written[..done + 1],
-          target,
-          channel,
-          if channel <= target.channels { opening } else { 0 },
-        ) == level_in_show(cues, start + done, source, channel)
-      }
-    }
-
     scene = play(before, settle(cue.settings, source.overlap), source.storage)
     if at >= start {
       if scene.first_above(target.channels) is some(channel) {
-        prove lights_above(cues, at, source, target.channels) by {
-          prove level_in_show(cues, at, source, channel) > 0
-        }
+        prove lights_above(cues, at, source, target.channels)
 
         fail MissingChannel { cue: cue.heading.number, channel }
       }

@@ -1,5 +1,3 @@
-import ./line { BadLine }
-
 fn set(first: Channel, last: Channel, level: Level) -> Setting { Setting { first, last, level } }
 
 // Returns where and why a file is refused, on a desk with 48 channels.
