@@ -37,3 +37,15 @@ test "settling agrees with a look at each channel" (
     expect found.first() == if overlap is :highest { given.max() } else { given.last() }
   }
 }
+
+test "no two ranges could be written as one" (
+  drawn: List<(FewChannels, FewChannels, Bool)>,
+  overlap: Overlap,
+) {
+  settings = drawn.map(((a, b, is_on)) => set(min(a, b), max(a, b), if is_on { 100 } else { 0 }))
+  settled = settle(settings, overlap).settings()
+  for at in 1..settled.size {
+    expect settled[at - 1].level != settled[at].level
+      or settled[at - 1].last + 1 < settled[at].first
+  }
+}
