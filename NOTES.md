@@ -21,3 +21,13 @@
 ## Other rules
 - The stage is dark before a file's first cue.
 - The overlap rule works within one cue. A cue can always lower what an earlier cue set.
+- An excerpt's first and last numbers have to be cues of the show. The nearest cue isn't taken.
+- A bad line anywhere in a file refuses an excerpt too, even if it comes after the excerpt.
+- A channel beyond the source desk's last is a bad line, even at zero. One beyond the target's last
+  is left out as long as it's dark in every cue that's written.
+- A downward range, such as 21-3, is refused. So is a group that names another group, or that's
+  named `cue` or `group`.
+- A label can't hold a quote or a line break.
+- A file with no cues converts to an empty file.
+- After the first cue, a level that changes nothing isn't written for a desk that stores changes. So
+  a zero on a lamp that's already dark is dropped, and a cue that changes nothing is just its heading.
