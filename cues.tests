@@ -72,6 +72,16 @@ test "a deliberate zero is told from an unmentioned channel" {
   expect scenes[1].lit == [Setting { first: 2, last: 2, level: 50 }]
 }
 
+test "scenes are read by the desk's overlap rule" {
+  highest = read_scenes(tour, Desk { ..each(scene_desk, change_desk), overlap: :highest })[0]
+  expect highest.stated[0] == Setting { first: 1, last: 6, level: 80 }
+  expect highest.lit == highest.stated
+
+  latest = read_scenes(tour, Desk { ..each(scene_desk, change_desk), overlap: :latest })[0]
+  expect latest.stated[0] == Setting { first: 1, last: 4, level: 80 }
+  expect latest.lit == latest.stated
+}
+
 test "a file with no cues converts to none" {
   expect convert("# To come\n", scene_desk, change_desk) == ""
 }

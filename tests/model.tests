@@ -1,8 +1,8 @@
 // Checks whole conversions, from text to text, against desks that keep a level for each lamp. The
 // model uses none of the library's logic, and has its own reader for the text that's written.
 
-import ../core/show { CueNumber, Desk, Level, Overlap, Storage }
-import ../cues { Excerpt, convert }
+import ../core/show { CueNumber, Desk, Level, Overlap, Setting, Storage }
+import ../cues { Excerpt, convert, read_scenes }
 
 // With few lamps and levels, random lines often overlap and repeat.
 const lamp_count = 8
@@ -60,19 +60,28 @@ fn selects(selection: Str, lamp: Int) -> Bool {
   })
 }
 
+// Returns the lines of each cue, beginning with its number.
+fn cues_in(text: Str) -> List<List<Str>> {
+  text.split_text("cue ").list()[1..].map(cue => cue.lines())
+}
+
+// Returns the level that a cue gives a lamp, if it mentions it.
+fn level_given(lines: [Str], overlap: Overlap, lamp: Int) -> Int? {
+  var given = List<Int>()
+  for line in lines[1..] {
+    (selection, level) = line.cut('@')
+    if selects(selection, lamp) { given.push(number_in(level else "")) }
+  }
+
+  if overlap is :highest { given.max() } else { given.last() }
+}
+
 // Returns each cue's number, and the stage once it has run.
 fn perform(text: Str, desk: Desk, opening: Stage) -> List<(Int, Stage)> {
   var looks = List<(Int, Stage)>(), stage = opening
-  for cue in text.split_text("cue ").list()[1..] {
-    lines = cue.lines()
+  for lines in cues_in(text) {
     for lamp in 1..=lamp_count {
-      var given = List<Int>()
-      for line in lines[1..] {
-        (selection, level) = line.cut('@')
-        if selects(selection, lamp) { given.push(number_in(level else "")) }
-      }
-
-      chosen = if desk.overlap is :highest { given.max() } else { given.last() }
+      chosen = level_given(lines, desk.overlap, lamp)
       stage[lamp - 1] = chosen else if desk.storage is :changes { stage[lamp - 1] } else { 0 }
     }
 
@@ -115,4 +124,28 @@ test "an excerpt looks as it did in the show, whatever was on stage before" (
   original = file_of(show)
   expect perform(convert(original, source, target, excerpt), target, [77; lamp_count])
     == perform(original, source, [0; lamp_count])[first..last + 1]
+}
+
+fn levels_of(settings: [Setting], lamp: Int) -> List<Int> {
+  settings.filter(setting => setting.first <= lamp <= setting.last).map(found => Int(found.level))
+}
+
+test "each scene has what its cue states and lights, by the desk's own rules" (
+  show: List<List<Command>>,
+) {
+  desk = any_desk()
+  file = file_of(show)
+  looks = perform(file, desk, [0; lamp_count])
+  scenes = read_scenes(file, desk)
+  expect scenes.size == show.size
+
+  for at, lines in cues_in(file) {
+    (number, stage) = looks[at]
+    expect scenes[at].heading.number == CueNumber.units(1000 * number)
+    for lamp in 1..=lamp_count {
+      stated = levels_of(scenes[at].stated, lamp)
+      expect stated.size <= 1 and stated.first() == level_given(lines, desk.overlap, lamp)
+      expect levels_of(scenes[at].lit, lamp) == [stage[lamp - 1]].filter(level => level > 0)
+    }
+  }
 }

@@ -36,6 +36,14 @@ static void test_scenes(void) {
   cues_drop_SceneList(&scenes.ok);
 }
 
+static void test_overlap(const cues_Desk *desk, uint8_t level) {
+  cues_SceneListOrProblem scenes = cues_read_scenes(string("cue 1\n7 @ 80\n7 @ 30"), desk);
+  EXPECT(scenes.kind == cues_SceneListOrProblem_ok && scenes.ok.size == 1);
+  EXPECT(is_only(scenes.ok.data[0].stated, 7, level));
+  EXPECT(is_only(scenes.ok.data[0].lit, 7, level));
+  cues_drop_SceneList(&scenes.ok);
+}
+
 static void test_bytes_that_are_not_text(void) {
   cues_TextOrProblem result = cues_convert(bytes_of("cue 1\n1 @ 5\0\xff", 13), &SCENE_DESK, &CHANGE_DESK, &WHOLE_SHOW);
   EXPECT(result.kind == cues_TextOrProblem_failed && result.failed.kind == cues_Problem_bad_line);
@@ -107,6 +115,8 @@ static void test_large_show(void) {
 
 int main(void) {
   test_scenes();
+  test_overlap(&SCENE_DESK, 80);
+  test_overlap(&CHANGE_DESK, 30);
   test_bytes_that_are_not_text();
   test_desk_without_channels();
   test_large_show();
