@@ -42,6 +42,22 @@ test "a group stands for its channels, in the order that it's named" {
     == [set(20, 20, 80), set(1, 6, 80), set(11, 11, 80), set(4, 9, 30)]
 }
 
+test "a group keeps every member, however many it lists" {
+  lamps = List.filled_by(each(1, 5, 48, 300, 5000), at => Channel(2 * at + 1))
+  text = "group wash = {lamps.map(lamp => "{lamp}").join(", ")}\ncue 1\n2, wash, 4, wash @ 50"
+  wash = lamps.map(lamp => set(lamp, lamp, 50))
+  expect read_cues(text, 10_000)[0].settings == [set(2, 2, 50)] + wash + [set(4, 4, 50)] + wash
+}
+
+test "groups with long names that are nearly the same are told apart" {
+  lamps = List.filled_by(1000, at => Channel(at + 1))
+  names = lamps.map(lamp => "front_of_house_bridge.warm_wash_from_the_left_{lamp}")
+  var text = ""
+  for at, name in names { text.add("group {name} = {lamps[at]}\n") }
+  text.add("cue 1\n{names.join(", ")} @ 50")
+  expect read_cues(text, 1000)[0].settings == lamps.map(lamp => set(lamp, lamp, 50))
+}
+
 test "any system's line ends are read, with or without a byte order mark" {
   end = each("\n", "\r\n", "\r")
   text = "{each("", "\u{FEFF}")}# Tour{end}cue 1{end}{end}3 @ 0{end}"
