@@ -4,15 +4,6 @@
 import ./core/meaning { covers, level_after, stated_level }
 import ./core/show { Channel, Cue, Desk, Overlap, Setting }
 
-// A channel is unmentioned only if no setting names it, even at zero. Otherwise it gets one of the
-// levels that it was given.
-pub proof fn only_silence_is_unmentioned(settings: [Setting], overlap: Overlap, channel: Channel) {
-  claim match stated_level(settings, overlap, channel) {
-    none => every setting in settings { not covers(setting, channel) }
-    some(level) => any setting in settings { covers(setting, channel) and setting.level == level }
-  }
-}
-
 pub proof fn highest_is_never_beaten(settings: [Setting], channel: Channel) {
   claim every setting in settings {
     if covers(setting, channel) {

@@ -1,7 +1,7 @@
 // What cues mean, one channel at a time. The claims are stated in these terms, and nothing here is
 // built into the library.
 
-import ./show { Cue, Desk, Level, Overlap, Setting }
+import ./show { Channel, Cue, Desk, Level, Overlap, Setting }
 
 pub spec fn covers(setting: Setting, channel: Int) -> Bool {
   setting.first <= channel <= setting.last
@@ -43,4 +43,27 @@ pub spec fn level_in_show(cues: [Cue], at: Int, desk: Desk, channel: Int) -> Lev
 // How a scene holds a level: a dark channel has none.
 pub spec fn if_lit(level: Level) -> Level? {
   if level > 0 { level } else { none }
+}
+
+// A channel is unmentioned only if no setting names it, even at zero. Otherwise it gets one of the
+// levels that it was given.
+pub proof fn only_silence_is_unmentioned(settings: [Setting], overlap: Overlap, channel: Channel) {
+  claim match stated_level(settings, overlap, channel) {
+    none => every setting in settings { not covers(setting, channel) }
+    some(level) => any setting in settings { covers(setting, channel) and setting.level == level }
+  }
+}
+
+// Settings that name no channel twice mean the same in any order.
+pub proof fn order_is_ignored(
+  settings: [Setting],
+  reordered: [Setting],
+  overlap: Overlap,
+  channel: Channel,
+) {
+  require ascends(settings), is_permutation(reordered, settings)
+  claim stated_level(reordered, overlap, channel) == stated_level(settings, overlap, channel)
+
+  only_silence_is_unmentioned(settings, overlap, channel)
+  only_silence_is_unmentioned(reordered, overlap, channel)
 }

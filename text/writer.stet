@@ -1,16 +1,17 @@
 // Writes cues in the format that reader.stet reads.
 
-import ../core/show { Cue, Heading, Setting }
+import ../core/meaning { ascends, order_is_ignored, stated_level }
+import ../core/show { Channel, Cue, Heading, Overlap, Setting }
 
-// Gives each level of a cue one line, brightest first. That reorders the settings, so it's only
-// right for cues that name no channel twice.
+// Gives each level of a cue one line, brightest first.
 pub fn write_cues(cues: [Cue]) -> Text {
+  proved require every cue in cues { ascends(cue.settings) }
+
   var text = ""
   for cue in cues {
     write_heading(edit text, cue.heading)
 
-    var settings = copy cue.settings
-    settings.sort_by_int(setting => -Int(setting.level))
+    settings = brightest_first(cue.settings)
     for alike in settings.chunks_by(setting => setting.level) {
       text.add("  ")
       write_selection(edit text, alike)
@@ -23,6 +24,20 @@ pub fn write_cues(cues: [Cue]) -> Text {
 
 // Writes a cue number or a time with no more places than it needs.
 pub fn decimal_text<D: Decimal>(number: D) -> Text { number.text().without_trailing_zeros() }
+
+// If a channel were named twice, this could change which of its levels is the latest.
+fn brightest_first(settings: [Setting]) -> List<Setting> {
+  proved require ascends(settings)
+  claim every channel: Channel, overlap: Overlap {
+    stated_level(result, overlap, channel) == stated_level(settings, overlap, channel)
+  } by {
+    order_is_ignored(settings, result, overlap, channel)
+  }
+
+  var sorted = copy settings
+  sorted.sort_by_int(setting => -Int(setting.level))
+  sorted
+}
 
 fn write_heading(edit text: Text, heading: Heading) {
   text.add("cue {decimal_text(heading.number)}")
