@@ -5,7 +5,7 @@
 must only panic explicitly
 
 import ./core/show { Cue, CueNumber, Desk }
-import ./core/transfer { MissingChannel, Scene, reconstruct, transfer }
+import ./core/transfer { MissingChannel, Scene, reconstruct, shows, transfer }
 import ./text/line { BadLine }
 import ./text/reader { parse_decimal, read_cues }
 import ./text/writer { decimal_text, write_cues }
@@ -45,6 +45,13 @@ export fn convert(text: [u8], source: Desk, target: Desk, excerpt: Excerpt = Exc
 
 // Reads a cue file of `desk`, and returns what each cue says and what it puts on stage.
 export fn read_scenes(text: [u8], desk: Desk) -> List<Scene> fails Problem {
+  claim if read_cues(text, desk.channels) fails bad { fails :bad_line(found) and found == bad }
+  claim if read_cues(text, desk.channels) returns cues {
+    succeeds
+      and result.size == cues.size
+      and every at in 0..cues.size { shows(result[at], cues, at, desk) }
+  }
+
   reconstruct(read_file(text, desk), desk)
 }
 

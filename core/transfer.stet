@@ -139,7 +139,7 @@ spec fn holds(scene: Levels, cues: [Cue], at: Int, desk: Desk) -> Bool {
 }
 
 // `scene` says what the cue at position `at` states and lights.
-spec fn shows(scene: Scene, cues: [Cue], at: Int, desk: Desk) -> Bool {
+pub spec fn shows(scene: Scene, cues: [Cue], at: Int, desk: Desk) -> Bool {
   0 <= at < cues.size
     and scene.heading == cues[at].heading
     and ascends(scene.stated)
