@@ -26,6 +26,18 @@ pub spec fn ascends(settings: [Setting]) -> Bool {
   }
 }
 
+// Each cue has a higher number than those before it.
+pub spec fn numbers_rise(cues: [Cue]) -> Bool {
+  every i in 0..cues.size {
+    every j in i + 1..cues.size { cues[i].heading.number < cues[j].heading.number }
+  }
+}
+
+// The cue names no channel beyond `last_channel`, even at zero.
+pub spec fn stays_within(cue: Cue, last_channel: Channel) -> Bool {
+  every setting in cue.settings { setting.last <= last_channel }
+}
+
 // A channel's level once `desk` has run the cues, if it was at `opening` before them.
 pub spec fn level_after(cues: [Cue], desk: Desk, channel: Int, opening: Level) -> Level {
   last = cues.last() else return opening

@@ -1,5 +1,6 @@
 // Reads a cue file into the cues that it states. README.md describes the format.
 
+import ../core/meaning { numbers_rise, stays_within }
 import ../core/show { Channel, Cue, CueNumber, Fade, Heading, Level, Seconds, Setting }
 import ./line { Line, split_lines }
 
@@ -11,8 +12,17 @@ type Groups = Map<List<u8>, List<Range>>
 // Reads the file of a desk whose last channel is `channels`. A group becomes its ranges, and
 // overlaps are left as they're written.
 pub fn read_cues(text: [u8], channels: Channel) -> List<Cue> {
+  claim if succeeds { numbers_rise(result) }
+  claim if succeeds {
+    every cue in result { stays_within(cue, channels) }
+  }
+
   var cues = List<Cue>(), groups: Groups = Map(), lines = split_lines(text)
   for edit line in lines {
+    invariant numbers_rise(cues)
+    invariant every cue in cues { stays_within(cue, channels) }
+    invariant all_within(groups, channels)
+
     if line.is_at_end() { continue }
 
     if line.skip_keyword("cue") {
@@ -61,6 +71,8 @@ fn read_seconds(edit line: Line) -> Seconds {
 }
 
 fn define_group(edit line: Line, edit groups: Groups, channels: Channel) {
+  claim if all_within(old groups, channels) { all_within(groups, channels) }
+
   name = line.name() else fail line.error(:bad_group_name)
   if name == "cue" or name == "group" { fail line.error(:bad_group_name) }
 
@@ -70,6 +82,8 @@ fn define_group(edit line: Line, edit groups: Groups, channels: Channel) {
 
   var members = List<Range>()
   loop {
+    invariant is_within(members, channels)
+
     members.push(read_range(edit line, channels))
     if not line.skip_sign(',') { break }
   }
@@ -78,6 +92,8 @@ fn define_group(edit line: Line, edit groups: Groups, channels: Channel) {
 }
 
 fn read_selection(edit line: Line, groups: Groups, channels: Channel) -> List<Range> {
+  claim if succeeds and all_within(groups, channels) { is_within(result, channels) }
+
   var ranges = List<Range>()
   loop {
     if line.name() is some(name) {
@@ -112,4 +128,12 @@ fn read_level(edit line: Line) -> Level {
   if line.skip_keyword("out") { return 0 }
   number = line.word().parse_digits(10) else fail line.error(:bad_level)
   Level.of(number) else fail line.error(:bad_level)
+}
+
+spec fn is_within(ranges: [Range], channels: Channel) -> Bool {
+  every range in ranges { range.last <= channels }
+}
+
+spec fn all_within(groups: Groups, channels: Channel) -> Bool {
+  every _, members in groups { is_within(members, channels) }
 }
