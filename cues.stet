@@ -5,7 +5,9 @@
 must only panic explicitly
 
 import ./core/show { Cue, CueNumber, Desk }
-import ./core/transfer { MissingChannel, Scene, reconstruct, shows, transfer }
+import ./core/transfer {
+  MissingChannel, Scene, is_faithful, is_lost, lights_above, reconstruct, shows, transfer,
+}
 import ./text/line { BadLine }
 import ./text/reader { parse_decimal, read_cues }
 import ./text/writer { decimal_text, write_cues }
@@ -34,6 +36,36 @@ export fn Problem.message(self) -> Text {
 // Rewrites a cue file of the `source` desk, or an excerpt of it, for the `target` desk.
 export fn convert(text: [u8], source: Desk, target: Desk, excerpt: Excerpt = Excerpt {}) -> Text
     fails Problem {
+  claim if read_cues(text, source.channels) fails bad { fails :bad_line(found) and found == bad }
+
+  // The result is the text of just the cues that were asked for, with every level kept.
+  claim if succeeds and read_cues(text, source.channels) returns show {
+    last write_cues(rewritten) returned output
+      and result == output
+      and excerpt.spans(show, excerpt.start_in(show), rewritten.size)
+      and is_faithful(rewritten, show, excerpt.start_in(show), source, target)
+  }
+
+  // A file that can be read is refused only for a bad excerpt, or a lit channel that would be lost.
+  claim if read_cues(text, source.channels) returns show {
+    succeeds
+      == (excerpt.is_in(show) and every at, cue in show {
+        if excerpt.has(cue.heading.number) { not lights_above(show, at, source, target.channels) }
+      })
+  }
+
+  // The reason that's given is true.
+  claim if read_cues(text, source.channels) returns show and fails problem {
+    match problem {
+      :bad_line(_) => false
+      :no_such_cue(number) =>
+        (excerpt.first == number or excerpt.last == number) and not has_cue(show, number)
+      :backward_excerpt => excerpt.is_backward()
+      :missing_channel(missing) => excerpt.has(missing.cue)
+        and any at in 0..show.size { is_lost(missing, show, at, source, target) }
+    }
+  }
+
   cues = read_file(text, source)
   (start, end) = locate(cues, excerpt)
   written = transfer(cues[..end], start, source, target) catch missing {
@@ -88,4 +120,32 @@ fn locate(cues: [Cue], excerpt: Excerpt) -> (Size, Size) {
 // The number has to be in the show, since taking the nearest cue would hide a typing mistake.
 fn position_of(cues: [Cue], number: CueNumber) -> Size {
   cues.find_where(cue => cue.heading.number == number) else fail Problem.no_such_cue(number)
+}
+
+spec fn has_cue(cues: [Cue], number: CueNumber) -> Bool {
+  any cue in cues { cue.heading.number == number }
+}
+
+spec fn Excerpt.has(self, number: CueNumber) -> Bool {
+  (@first else number) <= number <= (@last else number)
+}
+
+spec fn Excerpt.is_backward(self) -> Bool {
+  @first is some(first) and @last is some(last) and last < first
+}
+
+// Its ends are cues of the show, and in order.
+spec fn Excerpt.is_in(self, cues: [Cue]) -> Bool {
+  (if @first is some(number) { has_cue(cues, number) })
+    and (if @last is some(number) { has_cue(cues, number) })
+    and not @is_backward()
+}
+
+spec fn Excerpt.start_in(self, cues: [Cue]) -> Int {
+  cues.find_where(cue => @has(cue.heading.number)) else 0
+}
+
+// It has the `count` cues from position `start` on, and no others.
+spec fn Excerpt.spans(self, cues: [Cue], start: Int, count: Int) -> Bool {
+  every at, cue in cues { @has(cue.heading.number) == (start <= at < start + count) }
 }

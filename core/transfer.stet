@@ -39,39 +39,14 @@ pub fn reconstruct(cues: [Cue], desk: Desk) -> List<Scene> {
 // `start` are only played, for the levels that they leave behind.
 pub fn transfer(cues: [Cue], start: Size, source: Desk, target: Desk) -> List<Cue> {
   require start <= cues.size
-
-  // Every cue is kept, and every channel has its level in it, whatever was on stage before.
   claim if succeeds { result.size == cues.size - start }
-  claim if succeeds {
-    every at in 0..result.size { result[at].heading == cues[start + at].heading }
-  }
-
-  claim if succeeds {
-    every at in 0..result.size {
-      every channel: Channel, opening: Level {
-        level_after(
-          result[..at + 1],
-          target,
-          channel,
-          if channel <= target.channels { opening } else { 0 },
-        ) == level_in_show(cues, start + at, source, channel)
-      }
-    }
-  }
-
-  // No cue names a channel twice, so the target's overlap rule never comes into play. Nor does it
-  // name one that the target lacks.
-  claim if succeeds {
-    every cue in result { fits(cue, target) }
-  }
-
-  // After its first cue, a desk that stores changes is given the changes and nothing else.
-  claim if succeeds and target.storage is :changes {
-    every at in 1..result.size { names_changes(result[at], cues, start + at, source) }
-  }
+  claim if succeeds { is_faithful(result, cues, start, source, target) }
 
   // It refuses exactly when a lit channel would be lost.
   claim fails == any at in start..cues.size { lights_above(cues, at, source, target.channels) }
+  claim if fails missing {
+    any at in start..cues.size { is_lost(missing, cues, at, source, target) }
+  }
 
   var written = List<Cue>(), before = Levels.new()
   for at, cue in cues {
@@ -131,6 +106,50 @@ fn changed_level(before: Level?, after: Level?) -> Level? {
   if before == after { none } else { after else 0 }
 }
 
+// `written` does on `target` what the cues from `start` on do on `source`.
+pub spec fn is_faithful(
+  written: [Cue],
+  cues: [Cue],
+  start: Int,
+  source: Desk,
+  target: Desk,
+) -> Bool {
+  0 <= start <= cues.size - written.size
+    and (every at in 0..written.size { written[at].heading == cues[start + at].heading })
+    // Every channel has its level in every cue, whatever was on stage before.
+    and (every at in 0..written.size {
+      every channel: Channel, opening: Level {
+        level_after(
+          written[..at + 1],
+          target,
+          channel,
+          if channel <= target.channels { opening } else { 0 },
+        ) == level_in_show(cues, start + at, source, channel)
+      }
+    })
+    // No cue names a channel twice, so the target's overlap rule never comes into play. Nor does it
+    // name one that the target lacks.
+    and (every cue in written { fits(cue, target) })
+    // After its first cue, a desk that stores changes is given the changes and nothing else.
+    and if target.storage is :changes {
+      every at in 1..written.size { names_changes(written[at], cues, start + at, source) }
+    }
+}
+
+// `missing` names the cue at position `at`, and a channel that it lights and `target` lacks.
+pub spec fn is_lost(
+  missing: MissingChannel,
+  cues: [Cue],
+  at: Int,
+  source: Desk,
+  target: Desk,
+) -> Bool {
+  0 <= at < cues.size
+    and missing.cue == cues[at].heading.number
+    and missing.channel > target.channels
+    and level_in_show(cues, at, source, missing.channel) > 0
+}
+
 // `scene` is what the cue at position `at` puts on stage.
 spec fn holds(scene: Levels, cues: [Cue], at: Int, desk: Desk) -> Bool {
   every channel: Channel {
@@ -166,7 +185,7 @@ spec fn names_changes(cue: Cue, cues: [Cue], at: Int, desk: Desk) -> Bool {
   }
 }
 
-spec fn lights_above(cues: [Cue], at: Int, desk: Desk, limit: Channel) -> Bool {
+pub spec fn lights_above(cues: [Cue], at: Int, desk: Desk, limit: Channel) -> Bool {
   any channel: Channel {
     channel > limit and level_in_show(cues, at, desk, channel) > 0
   }
