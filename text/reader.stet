@@ -6,6 +6,8 @@ import ./line { Line, split_lines }
 
 data Range { first: Channel, last: Channel } where first <= last
 
+fn Range.at(self, level: Level) -> Setting { Setting { first: @first, last: @last, level } }
+
 // Each group's channels, under its name in lower case.
 type Groups = Map<List<u8>, List<Range>>
 
@@ -32,11 +34,7 @@ pub fn read_cues(text: [u8], channels: Channel) -> List<Cue> {
       define_group(edit line, edit groups, channels)
     } else {
       edit cue = cues.last() else fail line.error(:outside_cue)
-      ranges = read_selection(edit line, groups, channels)
-      level = read_level(edit line)
-      for range in ranges {
-        cue.settings.push(Setting { first: range.first, last: range.last, level })
-      }
+      add_levels(edit line, edit cue.settings, groups, channels)
     }
 
     if not line.is_at_end() { fail line.error(:extra_text) }
@@ -73,6 +71,16 @@ fn read_seconds(edit line: Line) -> Seconds {
 fn define_group(edit line: Line, edit groups: Groups, channels: Channel) {
   claim if all_within(old groups, channels) { all_within(groups, channels) }
 
+  // The group has every range that was read, and no other group changes.
+  claim if succeeds {
+    last Line.name returned some(defined)
+      and not (old groups).has(defined)
+      and groups.get(defined) == read_range.calls.filter_map(call => call.result)
+      and every other: List<u8> {
+        other == defined or groups.get(other) == (old groups).get(other)
+      }
+  }
+
   name = line.name() else fail line.error(:bad_group_name)
   if name == "cue" or name == "group" { fail line.error(:bad_group_name) }
 
@@ -83,6 +91,7 @@ fn define_group(edit line: Line, edit groups: Groups, channels: Channel) {
   var members = List<Range>()
   loop {
     invariant is_within(members, channels)
+    invariant members == read_range.calls.filter_map(call => call.result)
 
     members.push(read_range(edit line, channels))
     if not line.skip_sign(',') { break }
@@ -91,8 +100,49 @@ fn define_group(edit line: Line, edit groups: Groups, channels: Channel) {
   groups[name] = members
 }
 
+// Reads a line of levels, and adds them to a cue's settings.
+fn add_levels(edit line: Line, edit settings: List<Setting>, groups: Groups, channels: Channel) {
+  // Earlier lines are kept, and all that this one selects gets its level.
+  claim if succeeds {
+    last read_selection returned selected
+      and last read_level returned given
+      and settings == old settings + selected.map(range => range.at(given))
+  }
+
+  ranges = read_selection(edit line, groups, channels)
+  level = read_level(edit line)
+  for at, range in ranges {
+    invariant settings == old settings + ranges[..at].map(done => done.at(level))
+
+    settings.push(range.at(level))
+  }
+}
+
 fn read_selection(edit line: Line, groups: Groups, channels: Channel) -> List<Range> {
   claim if succeeds and all_within(groups, channels) { is_within(result, channels) }
+
+  // No lamp is lost: it has every range that was read, and every member of each group that's named.
+  claim if succeeds {
+    every read_range returned range { result.has(range) }
+  }
+
+  claim if succeeds {
+    every Line.name returned found {
+      if found is some(name) {
+        groups.get(name) is some(members) and every member in members { result.has(member) }
+      }
+    }
+  }
+
+  // Nor is one added.
+  claim if succeeds {
+    every range in result {
+      read_range returned range
+        or any Line.name returned some(name) {
+          groups.get(name) is some(members) and members.has(range)
+        }
+    }
+  }
 
   var ranges = List<Range>()
   loop {
