@@ -29,6 +29,11 @@ const byte_order_mark: [u8; 3] = [0xEF, 0xBB, 0xBF]
 // `start` is where the last word or sign was looked for, which is where a fault is reported.
 pub type Line { number: Int, bytes: [u8], start: Size = 0, position: Size = 0 }
   where position <= bytes.size
+  claim is_one_line(@bytes)
+
+pub spec fn is_one_line(bytes: [u8]) -> Bool {
+  every byte in bytes { byte is not '\r' | '\n' }
+}
 
 // A lone CR ends a line too, or an old Mac's file that begins with a comment would read as empty.
 pub fn split_lines(text: [u8]) -> List<Line> {

@@ -3,6 +3,7 @@
 import ../core/meaning { numbers_rise, stays_within }
 import ../core/show { Channel, Cue, CueNumber, Fade, Heading, Level, Seconds, Setting }
 import ./line { Line, split_lines }
+import ./writer { is_writable }
 
 data Range { first: Channel, last: Channel } where first <= last
 
@@ -16,13 +17,13 @@ type Groups = Map<List<u8>, List<Range>>
 pub fn read_cues(text: [u8], channels: Channel) -> List<Cue> {
   claim if succeeds { numbers_rise(result) }
   claim if succeeds {
-    every cue in result { stays_within(cue, channels) }
+    every cue in result { stays_within(cue, channels) and is_writable(cue.heading) }
   }
 
   var cues = List<Cue>(), groups: Groups = Map(), lines = split_lines(text)
   for edit line in lines {
     invariant numbers_rise(cues)
-    invariant every cue in cues { stays_within(cue, channels) }
+    invariant every cue in cues { stays_within(cue, channels) and is_writable(cue.heading) }
     invariant all_within(groups, channels)
 
     if line.is_at_end() { continue }
@@ -45,11 +46,15 @@ pub fn read_cues(text: [u8], channels: Channel) -> List<Cue> {
 
 // Reads a cue number or a time. It takes no sign or exponent, and never rounds.
 pub fn parse_decimal<D: Decimal>(word: [u8]) -> D? {
+  claim if result is some(number) { number.units >= 0 }
+
   if not word.all(byte => byte.is_digit() or byte == '.') { return none }
   D.read(try word.utf8())
 }
 
 fn read_heading(edit line: Line, previous: CueNumber?) -> Heading {
+  claim if succeeds { is_writable(result) }
+
   number = parse_decimal<CueNumber>(line.word()) else fail line.error(:bad_cue_number)
 
   // A desk would sort the cues, and that would change which levels each one inherits.

@@ -1,11 +1,16 @@
 // Writes cues in the format that reader.stet reads.
 
-import ../core/meaning { ascends, order_is_ignored, stated_level }
+import ../core/meaning { ascends, numbers_rise, order_is_ignored, stated_level }
 import ../core/show { Channel, Cue, Heading, Overlap, Setting }
+import ./line { is_one_line }
 
 // Gives each level of a cue one line, brightest first.
 pub fn write_cues(cues: [Cue]) -> Text {
   proved require every cue in cues { ascends(cue.settings) }
+
+  // The reader would refuse or misread any other headings.
+  proved require numbers_rise(cues)
+  proved require every cue in cues { is_writable(cue.heading) }
 
   var text = ""
   for cue in cues {
@@ -20,6 +25,14 @@ pub fn write_cues(cues: [Cue]) -> Text {
   }
 
   text
+}
+
+// The format has no minus sign, and no way to escape a quote or a line break.
+pub spec fn is_writable(heading: Heading) -> Bool {
+  heading.number >= 0
+    and (if heading.fade is some(fade) { fade.up >= 0 and fade.down >= 0 })
+    and not heading.label.bytes.has('"')
+    and is_one_line(heading.label.bytes)
 }
 
 // Writes a cue number or a time with no more places than it needs.
