@@ -20,8 +20,14 @@ pub fn read_cues(text: [u8], channels: Channel) -> List<Cue> {
     every cue in result { stays_within(cue, channels) and is_writable(cue.heading) }
   }
 
+  // No cue that was read is lost or moved.
+  claim if succeeds {
+    result.map(cue => cue.heading) == read_heading.calls.filter_map(call => call.result)
+  }
+
   var cues = List<Cue>(), groups: Groups = Map(), lines = split_lines(text)
   for edit line in lines {
+    invariant cues.map(cue => cue.heading) == read_heading.calls.filter_map(call => call.result)
     invariant numbers_rise(cues)
     invariant every cue in cues { stays_within(cue, channels) and is_writable(cue.heading) }
     invariant all_within(groups, channels)
