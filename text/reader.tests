@@ -50,12 +50,12 @@ test "a group keeps every member, however many it lists" {
 }
 
 test "groups with long names that are nearly the same are told apart" {
-  lamps = List.filled_by(1000, at => Channel(at + 1))
-  names = lamps.map(lamp => "front_of_house_bridge.warm_wash_from_the_left_{lamp}")
+  lamps = List.filled_by(5000, at => Channel(at + 1))
+  names = lamps.map(lamp => "{"front_of_house.".repeat(20)}{lamp}")
   var text = ""
   for at, name in names { text.add("group {name} = {lamps[at]}\n") }
   text.add("cue 1\n{names.join(", ")} @ 50")
-  expect read_cues(text, 1000)[0].settings == lamps.map(lamp => set(lamp, lamp, 50))
+  expect read_cues(text, 5000)[0].settings == lamps.map(lamp => set(lamp, lamp, 50))
 }
 
 test "any system's line ends are read, with or without a byte order mark" {
@@ -68,6 +68,38 @@ test "any system's line ends are read, with or without a byte order mark" {
 test "a comment may be in any encoding, but a label is UTF-8" {
   expect refusal(concat(["cue 1 # ", [0xFC]])) == "accepted"
   expect refusal(concat(["cue 1 \"", [0xFC], "\""])) == "1:7 bad_label"
+}
+
+test "a name may begin with a keyword, or with a letter of any language" {
+  name = each("cue_lights", "Cue2", "groups", "full", "out", "fade", "écran", "舞台")
+  expect read_cues("group {name} = 3\ncue 1\n{name} @ 50", 48)[0].settings == [set(3, 3, 50)]
+}
+
+// Returns each byte that makes a readable file when it's put between `before` and `after`.
+fn accepted_between(before: Str, after: Str) -> List<u8> {
+  List
+    .filled_by(256, byte => u8(byte))
+    .filter(byte => refusal(concat([before, [byte], after])) == "accepted")
+}
+
+test "no stray byte is passed over" {
+  expect accepted_between("cue 1\n", "3 @ 5") == "\t\n\r #01234"
+  expect accepted_between("cue 1\n3", "4 @ 5") == ",-"
+  expect accepted_between("cue 1\n30 ", " 5") == "@"
+  expect accepted_between("cue 1\n30 @", "5") == "\t 0123456789"
+  expect accepted_between("cue 1\n3 @ 50", "") == "\t\n\r #"
+  expect accepted_between("cue 1\n3 @ full", "") == "\t\n\r #"
+  expect accepted_between("cue 1.125", "") == "\t\n\r #0"
+  expect accepted_between("group a = 30", "") == "\t\n\r #"
+}
+
+test "a name has just the bytes that README.md lists" {
+  capitals = "ABCDEFGHIJKLMNOPQRSTUVWXYZ"
+  small = capitals.lower_ascii()
+  outside_ascii = List.filled_by(128, at => u8(128 + at))
+  expect accepted_between("group ", " = 1") == concat([capitals, small, outside_ascii])
+  expect accepted_between("group a", "z = 1")
+    == concat([".0123456789", capitals, "_", small, outside_ascii])
 }
 
 test refusal {
@@ -87,6 +119,9 @@ test refusal {
   "1 @ 50"                           => "1:1 outside_cue"
   "group 1 = 2"                      => "1:7 bad_group_name"
   "group Cue = 2"                    => "1:7 bad_group_name"
+  "group GROUP = 2"                  => "1:7 bad_group_name"
+  "group a = 1 2"                    => "1:13 extra_text"
+  "group a = 1,"                     => "1:13 bad_channel"
   "group a = 1\ngroup A = 2"         => "2:7 repeated_group"
   "group a 1"                        => "1:9 missing_members"
   "group a ="                        => "1:10 bad_channel"
@@ -98,11 +133,15 @@ test refusal {
   "cue 1\n99999999999999999999 @ 50" => "2:1 bad_channel"
   "cue 1\n0 @ 50"                    => "2:1 no_such_channel"
   "cue 1\n40-49 @ 50"                => "2:4 no_such_channel"
+  "cue 1\n4294967297 @ 50"           => "2:1 no_such_channel"
+  "cue 1\n4-3 @ 50"                  => "2:3 backward_range"
   "cue 1\n21-3 @ 50"                 => "2:4 backward_range"
   "cue 1\n1 2 @ 50"                  => "2:3 missing_level"
   "cue 1\n1"                         => "2:2 missing_level"
   "cue 1\n1 @"                       => "2:4 bad_level"
   "cue 1\n1 @ 101"                   => "2:5 bad_level"
+  "cue 1\n1 @ 256"                   => "2:5 bad_level"
+  "cue 1\n1 @ outer"                 => "2:5 bad_level"
   "cue 1\n1 @ 2.5"                   => "2:5 bad_level"
   "cue 1\n1 @ 50 2 @ 60"             => "2:8 extra_text"
 }
