@@ -1,4 +1,4 @@
-import ../core/show { CueNumber, Fade, Seconds }
+import ../core/show { CueNumber, Fade, Level, Seconds }
 import ./reader { read_cues }
 
 test "channels at one level share a line" {
@@ -22,4 +22,22 @@ test "what's written reads back the same" (
   heading = Heading { number: CueNumber.units(number), fade, label }
   expect read_cues(write_cues([Cue { heading, settings }]), u32.max_value())
     == [Cue { heading, settings: settings.sorted_by(setting => 100 - setting.level) }]
+}
+
+fn cue_of(number: Int, settings: [Setting]) -> Cue {
+  Cue { heading: Heading { number: CueNumber.units(number), fade: none, label: "" }, settings }
+}
+
+fn lamp_at(channel: Int, level: Level) -> Setting {
+  Setting { first: Channel(channel), last: Channel(channel), level }
+}
+
+test "a very long line reads back whole" {
+  cues = [cue_of(1, List.filled_by(70_000, at => lamp_at(2 * at + 1, 50)))]
+  expect read_cues(write_cues(cues), 140_000) == cues
+}
+
+test "a very long show reads back whole" {
+  cues = List.filled_by(70_000, at => cue_of(at, [lamp_at(at + 1, Level(at % 101))]))
+  expect read_cues(write_cues(cues), 70_000) == cues
 }
