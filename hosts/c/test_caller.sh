@@ -53,7 +53,23 @@ END
 
 prints $desks house touring /dev/null </dev/null
 
-refuses 2 "usage: cue-transfer PROFILES SOURCE TARGET FILE [FIRST_CUE [LAST_CUE]]" $desks
+# A profile may have tabs, a comment or CR LF, and a name that begins like another.
+printf 'big\tchanges latest 4294967295\r\nbig2 scenes highest 70000 # Spare\n' >"$work/desks"
+printf 'cue 1\n70000 @ 50\n' >"$work/show"
+prints "$work/desks" big2 big "$work/show" <<END
+cue 1
+  70000 @ 50
+  1-69999,70001-4294967295 @ 0
+END
+
+# In a file of several megabytes, each cue moves the light on to the next lamp.
+awk 'BEGIN { for (n = 1; n <= 70000; n++) printf "cue %d\n1-70000 @ out\n%d @ full\n", n, n }' >"$work/show"
+awk 'BEGIN { for (n = 1; n <= 70000; n++) printf "cue %d\n  %d @ 100\n", n, n }' |
+  prints "$work/desks" big big2 "$work/show"
+
+usage="usage: cue-transfer PROFILES SOURCE TARGET FILE [FIRST_CUE [LAST_CUE]]"
+refuses 2 "$usage" $desks
+refuses 2 "$usage" $desks touring house $tour 1 2.5 3
 refuses 2 "two isn't a cue number" $desks touring house $tour two
 refuses 1 "$tour: the show has no cue 2" $desks touring house $tour 2
 refuses 1 "$tour: cue 2.5 lights channel 20, which the target desk lacks" $desks touring studio $tour
