@@ -7,8 +7,6 @@ import ./writer { is_writable }
 
 data Range { first: Channel, last: Channel } where first <= last
 
-fn Range.at(self, level: Level) -> Setting { Setting { first: @first, last: @last, level } }
-
 // Each group's channels, under its name in lower case.
 type Groups = Map<List<u8>, List<Range>>
 
@@ -125,7 +123,7 @@ fn add_levels(edit line: Line, edit settings: List<Setting>, groups: Groups, cha
   for at, range in ranges {
     invariant settings == old settings + ranges[..at].map(done => done.at(level))
 
-    settings.push(range.at(level))
+    settings.push(Setting { first: range.first, last: range.last, level })
   }
 }
 
@@ -190,6 +188,8 @@ fn read_level(edit line: Line) -> Level {
   number = line.word().parse_digits(10) else fail line.error(:bad_level)
   Level.of(number) else fail line.error(:bad_level)
 }
+
+spec fn Range.at(self, level: Level) -> Setting { Setting { first: @first, last: @last, level } }
 
 spec fn is_within(ranges: [Range], channels: Channel) -> Bool {
   every range in ranges { range.last <= channels }
