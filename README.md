@@ -81,19 +81,47 @@ as hosts/c/cue_transfer.c does.
 
 ## What's proved, and what's tested
 
-These are proved of the cues between reading and writing, for every show and pair of desks:
+The proofs begin with the cues that the reader finds in a file, and end with the cues that the
+writer is given. Between those, these are proved of the functions that C calls, for every file, pair
+of desks and excerpt.
 
+`cues_convert`:
+
+- It returns the writer's text for just the cues asked for, in order, with their numbers, fades and
+  labels.
 - Every channel has the same level in every cue. That holds for an excerpt too, whatever the target
   desk had on stage before it.
-- The cues asked for are all kept, in order, with their numbers, fades and labels.
-- A channel counts as unmentioned only if the cue gives it no level, not even zero.
 - Overlaps are settled by the source desk's rule, and no converted cue names a channel twice.
 - After the first cue, a desk that stores changes is given exactly the channels that change.
-- Cues are refused for a smaller desk exactly when one of them lights a channel that it lacks.
+- A file that can be read is refused exactly when an end of the excerpt isn't a cue of the show, the
+  excerpt runs backward, or a cue asked for lights a channel that the target lacks. The `Problem`
+  that's returned is true of the file.
 
-It's also proved that no file makes the library's own code index out of range or overflow.
+`cues_read_scenes`:
 
-Reading and writing the text are only tested. That includes expanding groups, refusing bad lines,
-and making selections compact. So are the few lines of cues.stet that join the steps, and the C
-program. The tests compare whole conversions with a lamp-by-lamp model, and take 1,000 cues on
-32,768 channels there and back from C.
+- A file that can be read gives one scene for each cue, with the levels that the cue states and
+  lights by that desk's own rules.
+- A channel counts as unmentioned only if the cue gives it no level, not even zero.
+
+Some steps of reading and writing are proved too:
+
+- A group keeps every range that's read for it. A line's level goes to every range that's read on it
+  and every member of the groups that it names, however many there are, and to nothing else.
+- Every heading that's read becomes a cue. Their numbers rise, and they name no channel that the
+  source desk lacks.
+- The writer is never given a cue that names a channel twice, or a heading that the format can't
+  spell. Sorting a cue's settings by level changes no channel's level.
+- No file makes the library's own code index out of range or overflow.
+
+These are only tested:
+
+- Splitting a file into lines, names and numbers, putting each line under its cue, and refusing bad
+  lines. The tests have a group of 5,000 members, and try every byte at several places in a line.
+- Spelling cues as text, making selections compact, and the words of a refusal.
+- The C program and its profiles.
+
+The tests compare conversions and scenes with a lamp-by-lamp model, on small generated shows and on
+shows with dozens of large groups. From C, they take 1,000 cues on 32,768 channels there and back,
+and convert a file of 70,000 cues.
+
+That a profile from C is valid is checked at run time, on every call.
