@@ -115,8 +115,10 @@ Some steps of reading and writing are proved too:
 
 These are only tested:
 
-- Splitting a file into lines, names and numbers, putting each line under its cue, and refusing bad
-  lines. The tests have a group of 5,000 members, and try every byte at several places in a line.
+- Splitting a file into lines, names and numbers, and refusing bad lines. The tests try every byte at
+  several places in a line.
+- Joining the reader's steps, which keeps the groups from one line to the next and puts each line
+  under its cue. The tests have 5,000 groups, and a group of 5,000 members.
 - Spelling cues as text, making selections compact, and the words of a refusal.
 - The C program and its profiles.
 
