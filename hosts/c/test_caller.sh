@@ -62,6 +62,10 @@ cue 1
   1-69999,70001-4294967295 @ 0
 END
 
+# Profiles may come from a pipe, which can be read only once.
+"$program" $desks touring house $tour >"$work/converted"
+cat $desks | "$program" /dev/stdin touring house $tour | diff "$work/converted" -
+
 # In a file of several megabytes, each cue moves the light on to the next lamp.
 awk 'BEGIN { for (n = 1; n <= 70000; n++) printf "cue %d\n1-70000 @ out\n%d @ full\n", n, n }' >"$work/show"
 awk 'BEGIN { for (n = 1; n <= 70000; n++) printf "cue %d\n  %d @ 100\n", n, n }' |
