@@ -5,10 +5,18 @@ program=$1
 work=$(mktemp -d)
 trap 'rm -r "$work"' EXIT
 
-# Expects the conversion to print what's on standard input.
+# Expects the conversion to print what's on standard input. It has to do the same when either file
+# is a pipe, which can be read only once, has no size, and arrives in pieces.
 prints() {
-  "$program" "$@" >"$work/out"
-  diff - "$work/out"
+  profiles=$1 source=$2 target=$3 show=$4
+  shift 4
+  cat >"$work/wanted"
+  "$program" "$profiles" "$source" "$target" "$show" "$@" >"$work/out"
+  diff "$work/wanted" "$work/out"
+  cat "$profiles" | "$program" /dev/stdin "$source" "$target" "$show" "$@" >"$work/out"
+  diff "$work/wanted" "$work/out"
+  cat "$show" | "$program" "$profiles" "$source" "$target" /dev/stdin "$@" >"$work/out"
+  diff "$work/wanted" "$work/out"
 }
 
 # Expects an exit status and a message, and no cues.
