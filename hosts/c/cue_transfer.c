@@ -22,15 +22,10 @@ __attribute__((noreturn, format(printf, 2, 3))) static void quit(int status, con
   exit(status);
 }
 
-static FILE *open_file(const char *path) {
+// Call this once for each file, since it may be a pipe. The caller frees the result's data.
+static cues_Bytes read_file(const char *path) {
   FILE *file = fopen(path, "rb");
   if (!file) quit(REFUSED, "%s: %s", path, strerror(errno));
-  return file;
-}
-
-// The caller frees the result's data.
-static cues_Bytes read_file(const char *path) {
-  FILE *file = open_file(path);
   uint8_t *data = NULL;
   size_t size = 0;
   for (size_t capacity = 4096;; capacity *= 2) {
@@ -42,6 +37,24 @@ static cues_Bytes read_file(const char *path) {
   if (ferror(file)) quit(REFUSED, "%s: %s", path, strerror(errno));
   fclose(file);
   return (cues_Bytes){data, size};
+}
+
+// Takes `prefix` off the front of `text`, if it's there.
+static bool skip(cues_Bytes *text, const char *prefix) {
+  size_t size = strlen(prefix);
+  if (text->size < size || memcmp(text->data, prefix, size) != 0) return false;
+  text->data += size;
+  text->size -= size;
+  return true;
+}
+
+// Takes a line off the front of `text`, and copies it to `line` as a string.
+static void take_line(cues_Bytes *text, char *line) {
+  while (text->size > 0 && !skip(text, "\n")) {
+    *line++ = (char)*text->data++;
+    text->size--;
+  }
+  *line = '\0';
 }
 
 // Reads what follows a desk's name, in the line that strtok is splitting.
@@ -66,13 +79,13 @@ static bool parse_profile(cues_Desk *desk) {
   return true;
 }
 
-static cues_Desk find_desk(const char *path, const char *name) {
-  FILE *file = open_file(path);
+static cues_Desk find_desk(const char *path, cues_Bytes profiles, const char *name) {
   cues_Desk desk = {0};
   bool is_found = false;
-  char *line = NULL;
-  size_t capacity = 0;
-  for (long number = 1; getline(&line, &capacity, file) >= 0; number++) {
+  char *line = malloc(profiles.size + 1);
+  if (!line) quit(REFUSED, "%s: out of memory", path);
+  for (long number = 1; profiles.size > 0; number++) {
+    take_line(&profiles, line);
     line[strcspn(line, "#")] = '\0';
     const char *word = strtok(line, BLANKS);
     if (!word || strcmp(word, name) != 0) continue;
@@ -81,9 +94,7 @@ static cues_Desk find_desk(const char *path, const char *name) {
       quit(REFUSED, "%s: line %ld: expected NAME scenes|changes highest|latest CHANNELS", path, number);
     is_found = true;
   }
-  if (!feof(file)) quit(REFUSED, "%s: %s", path, strerror(errno));
   free(line);
-  fclose(file);
   if (!is_found) quit(REFUSED, "%s: no desk is named %s", path, name);
   return desk;
 }
@@ -100,8 +111,11 @@ int main(int argc, char **argv) {
   if (argc > 5) excerpt.first = cue_argument(argv[5]);
   if (argc > 6) excerpt.last = cue_argument(argv[6]);
 
-  cues_Desk source = find_desk(argv[1], argv[2]);
-  cues_Desk target = find_desk(argv[1], argv[3]);
+  cues_Bytes profiles = read_file(argv[1]);
+  cues_Desk source = find_desk(argv[1], profiles, argv[2]);
+  cues_Desk target = find_desk(argv[1], profiles, argv[3]);
+  free((void *)profiles.data);
+
   const char *path = argv[4];
   cues_Bytes text = read_file(path);
 
