@@ -99,6 +99,10 @@ done
 printf 'a scenes highest 24\na changes highest 24\n' >"$work/desks"
 refuses 1 "$work/desks: line 2: a already has a profile" "$work/desks" a a $tour
 
+# Some editors begin a file with a byte order mark, which mustn't hide the first profile.
+printf '\357\273\277a scenes highest 24\r\na changes highest 24\r\n' >"$work/desks"
+refuses 1 "$work/desks: line 2: a already has a profile" "$work/desks" a a $tour
+
 # A full disk mustn't pass for a finished file.
 if [ -w /dev/full ]; then
   status=0
