@@ -103,6 +103,28 @@ refuses 1 "$work/desks: line 2: a already has a profile" "$work/desks" a a $tour
 printf '\357\273\277a scenes highest 24\r\na changes highest 24\r\n' >"$work/desks"
 refuses 1 "$work/desks: line 2: a already has a profile" "$work/desks" a a $tour
 
+# However the profiles are saved, every line counts: the first, the last, and one after a comment.
+for mark in '' '\357\273\277'; do
+  for end in '\n' '\r\n' '\r'; do
+    for ending in '' "$end"; do
+      lines="${mark}touring changes latest 24 # Hired$end${end}house scenes highest 24"
+      printf "$lines$ending" >"$work/desks"
+      prints "$work/desks" touring house $tour <"$work/converted"
+
+      for name in touring house; do
+        printf "$lines$end$name scenes latest 24$ending" >"$work/desks"
+        refuses 1 "$work/desks: line 4: $name already has a profile" "$work/desks" touring house $tour
+      done
+    done
+  done
+done
+
+# Profiles that are damaged or in UTF-16 have zero bytes. One is refused wherever it is.
+for at in $(seq 0 "$(wc -c <$desks)"); do
+  { dd if=$desks bs=1 count="$at"; printf '\0'; dd if=$desks bs=1 skip="$at"; } >"$work/desks" 2>/dev/null
+  refuses 1 "$work/desks: expected plain text, with no zero bytes" "$work/desks" touring house $tour
+done
+
 # A full disk mustn't pass for a finished file.
 if [ -w /dev/full ]; then
   status=0
