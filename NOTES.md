@@ -31,3 +31,4 @@
 - A file with no cues converts to an empty file.
 - After the first cue, a level that changes nothing isn't written for a desk that stores changes. So
   a zero on a lamp that's already dark is dropped, and a cue that changes nothing is just its heading.
+- A desk that's used has to have just one profile. Profiles with a zero byte in them are refused.

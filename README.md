@@ -19,7 +19,8 @@ That converts cues 2.5 to 3 from the `touring` desk to the `house` desk, and pri
     cue 3 "Blackout"
 
 Leave out the last number to go on to the end, or both for the whole show. demo/desks.txt has the
-desks' profiles. The program exits with 1 if it refuses a file, and 2 if its arguments are wrong.
+desks' profiles. Either file may be a pipe, begin with a UTF-8 byte order mark, and end its lines with
+LF, CR LF or CR. The program exits with 1 if it refuses a file, and 2 if its arguments are wrong.
 
 ## Cue files
 

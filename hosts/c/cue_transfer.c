@@ -11,7 +11,8 @@
 enum { REFUSED = 1, BAD_USAGE = 2 };
 
 static const char USAGE[] = "usage: cue-transfer PROFILES SOURCE TARGET FILE [FIRST_CUE [LAST_CUE]]";
-static const char BLANKS[] = " \t\r\n";
+static const char BLANKS[] = " \t";
+static const char BYTE_ORDER_MARK[] = "\xEF\xBB\xBF";
 
 __attribute__((noreturn, format(printf, 2, 3))) static void quit(int status, const char *format, ...) {
   va_list arguments;
@@ -48,9 +49,9 @@ static bool skip(cues_Bytes *text, const char *prefix) {
   return true;
 }
 
-// Takes a line off the front of `text`, and copies it to `line` as a string.
+// Takes a line off the front of `text`, and copies it to `line` as a string. Lines end as in a cue file.
 static void take_line(cues_Bytes *text, char *line) {
-  while (text->size > 0 && !skip(text, "\n")) {
+  while (text->size > 0 && !skip(text, "\r\n") && !skip(text, "\n") && !skip(text, "\r")) {
     *line++ = (char)*text->data++;
     text->size--;
   }
@@ -80,6 +81,10 @@ static bool parse_profile(cues_Desk *desk) {
 }
 
 static cues_Desk find_desk(const char *path, cues_Bytes profiles, const char *name) {
+  // A zero byte would hide the rest of its line.
+  if (memchr(profiles.data, 0, profiles.size)) quit(REFUSED, "%s: expected plain text, with no zero bytes", path);
+  skip(&profiles, BYTE_ORDER_MARK);
+
   cues_Desk desk = {0};
   bool is_found = false;
   char *line = malloc(profiles.size + 1);
