@@ -113,6 +113,54 @@ static void test_large_show(void) {
   free((void *)show.data);
 }
 
+// Makes a show whose groups share out all the channels, `run` at a time, and list them one by one.
+// Each cue has `lines` lines at one level, and each line names every group `repeats` times. The
+// caller frees the result's data.
+static cues_Bytes make_group_show(int groups, int run, int cues, int lines, int repeats) {
+  char *text;
+  size_t size;
+  FILE *file = open_memstream(&text, &size);
+  EXPECT(file);
+  for (int group = 0; group < groups; group++) {
+    fprintf(file, "group wash%d = %d", group, group * run + 1);
+    for (int at = group * run + 1; at < CHANNELS; at++)
+      if (at / run % groups == group) fprintf(file, ",%d", at + 1);
+    fputc('\n', file);
+  }
+  for (int cue = 0; cue < cues; cue++) {
+    fprintf(file, "cue %d\n", cue);
+    for (int line = 0; line < lines; line++) {
+      for (int at = 0; at < groups * repeats; at++) fprintf(file, "%swash%d", at ? "," : "", at % groups);
+      fprintf(file, " @ %d\n", 1 + cue % 100);
+    }
+  }
+  EXPECT(fclose(file) == 0);
+  return bytes_of(text, size);
+}
+
+// Such a show's scenes are one range each, so its file's size is all that should decide the memory.
+static void expect_little_memory(cues_Bytes show, size_t cues, const cues_Desk *source, const cues_Desk *target) {
+  cues_Heap heap = {.limit = 50 * show.size};
+  cues_TextOrProblem converted;
+  EXPECT(cues_try_convert(&heap, show, source, target, &WHOLE_SHOW, &converted) == cues_RETURNED);
+  EXPECT(converted.kind == cues_TextOrProblem_ok);
+
+  cues_SceneListOrProblem scenes;
+  EXPECT(cues_try_read_scenes(&heap, bytes_of(converted.ok.data, converted.ok.size), target, &scenes) == cues_RETURNED);
+  EXPECT(scenes.kind == cues_SceneListOrProblem_ok && scenes.ok.size == cues);
+  for (size_t at = 0; at < cues; at++) {
+    cues_SettingList lit = scenes.ok.data[at].lit;
+    EXPECT(lit.size == 1 && lit.data[0].first == 1 && lit.data[0].last == CHANNELS && lit.data[0].level == 1 + at % 100);
+  }
+  cues_free_heap(&heap);
+}
+
+static void test_long_show_with_large_groups(void) {
+  cues_Bytes show = make_group_show(16, CHANNELS / 16, 2000, 1, 1);
+  expect_little_memory(show, 2000, &CHANGE_DESK, &SCENE_DESK);
+  free((void *)show.data);
+}
+
 int main(void) {
   test_scenes();
   test_overlap(&SCENE_DESK, 80);
@@ -120,5 +168,6 @@ int main(void) {
   test_bytes_that_are_not_text();
   test_desk_without_channels();
   test_large_show();
+  test_long_show_with_large_groups();
   return 0;
 }
