@@ -138,6 +138,17 @@ static cues_Bytes make_group_show(int groups, int run, int cues, int lines, int 
   return bytes_of(text, size);
 }
 
+// Expects each cue of such a show to light every channel at its level.
+static void expect_washes(cues_Heap *heap, cues_Bytes show, size_t cues, const cues_Desk *desk) {
+  cues_SceneListOrProblem scenes;
+  EXPECT(cues_try_read_scenes(heap, show, desk, &scenes) == cues_RETURNED);
+  EXPECT(scenes.kind == cues_SceneListOrProblem_ok && scenes.ok.size == cues);
+  for (size_t at = 0; at < cues; at++) {
+    cues_SettingList lit = scenes.ok.data[at].lit;
+    EXPECT(lit.size == 1 && lit.data[0].first == 1 && lit.data[0].last == CHANNELS && lit.data[0].level == 1 + at % 100);
+  }
+}
+
 // Such a show's scenes are one range each, so its file's size is all that should decide the memory.
 static void expect_little_memory(cues_Bytes show, size_t cues, const cues_Desk *source, const cues_Desk *target) {
   cues_Heap heap = {.limit = 50 * show.size};
@@ -145,13 +156,8 @@ static void expect_little_memory(cues_Bytes show, size_t cues, const cues_Desk *
   EXPECT(cues_try_convert(&heap, show, source, target, &WHOLE_SHOW, &converted) == cues_RETURNED);
   EXPECT(converted.kind == cues_TextOrProblem_ok);
 
-  cues_SceneListOrProblem scenes;
-  EXPECT(cues_try_read_scenes(&heap, bytes_of(converted.ok.data, converted.ok.size), target, &scenes) == cues_RETURNED);
-  EXPECT(scenes.kind == cues_SceneListOrProblem_ok && scenes.ok.size == cues);
-  for (size_t at = 0; at < cues; at++) {
-    cues_SettingList lit = scenes.ok.data[at].lit;
-    EXPECT(lit.size == 1 && lit.data[0].first == 1 && lit.data[0].last == CHANNELS && lit.data[0].level == 1 + at % 100);
-  }
+  expect_washes(&heap, bytes_of(converted.ok.data, converted.ok.size), cues, target);
+  expect_washes(&heap, show, cues, source);
   cues_free_heap(&heap);
 }
 
@@ -159,6 +165,22 @@ static void test_long_show_with_large_groups(void) {
   cues_Bytes show = make_group_show(16, CHANNELS / 16, 2000, 1, 1);
   expect_little_memory(show, 2000, &CHANGE_DESK, &SCENE_DESK);
   free((void *)show.data);
+}
+
+// A group may be one block or scattered, and be named in many cues, on many lines or often on one.
+static void test_any_use_of_groups(void) {
+  srand(2);
+  for (int draw = 0; draw < 18; draw++) {
+    int groups = 2 + rand() % 15;
+    int runs[] = {1, 2 + rand() % 8, CHANNELS / groups};
+    int counts[] = {1 + rand() % 2, 1 + rand() % 2, 1 + rand() % 2};
+    counts[draw / 3 % 3] = 100 + rand() % 100;
+
+    cues_Bytes show = make_group_show(groups, runs[draw % 3], counts[0], counts[1], counts[2]);
+    if (draw % 2) expect_little_memory(show, counts[0], &CHANGE_DESK, &SCENE_DESK);
+    else expect_little_memory(show, counts[0], &SCENE_DESK, &CHANGE_DESK);
+    free((void *)show.data);
+  }
 }
 
 int main(void) {
@@ -169,5 +191,6 @@ int main(void) {
   test_desk_without_channels();
   test_large_show();
   test_long_show_with_large_groups();
+  test_any_use_of_groups();
   return 0;
 }
