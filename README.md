@@ -106,8 +106,8 @@ of desks and excerpt.
 
 Some steps of reading and writing are proved too:
 
-- A group keeps every range that's read for it. A line's level goes to every range that's read on it
-  and every member of the groups that it names, however many there are, and to nothing else.
+- A group has just the channels that are read for it. A line's level goes to every range that's read
+  on it and every member of the groups that it names, however many there are, and to nothing else.
 - Every heading that's read becomes a cue. Their numbers rise, and they name no channel that the
   source desk lacks.
 - The writer is never given a cue that names a channel twice, or a heading that the format can't
@@ -121,6 +121,8 @@ These are only tested:
 - Joining the reader's steps, which keeps the groups from one line to the next and puts each line
   under its cue. The tests have 5,000 groups, and a group of 5,000 members.
 - Spelling cues as text, making selections compact, and the words of a refusal.
+- That naming a group doesn't copy it. Shows that name large groups thousands of times are converted
+  in no more memory than 50 times their file's size.
 - The C program and its profiles.
 
 The tests compare conversions and scenes with a lamp-by-lamp model, on small generated shows and on

@@ -4,6 +4,7 @@
 // A panic would end the C program, so every index and sum has to be proved.
 must only panic explicitly
 
+import ./core/command { Command }
 import ./core/show { Cue, CueNumber, Desk }
 import ./core/transfer {
   MissingChannel, Scene, is_faithful, is_lost, lights_above, reconstruct, shows, transfer,
@@ -90,12 +91,12 @@ export fn read_scenes(text: [u8], desk: Desk) -> List<Scene> fails Problem {
 // Reads a cue number, such as 12.5, as a file would have it.
 export fn parse_cue_number(text: [u8]) -> CueNumber? { parse_decimal<CueNumber>(text) }
 
-fn read_file(text: [u8], desk: Desk) -> List<Cue> {
+fn read_file(text: [u8], desk: Desk) -> List<Cue<Command>> {
   read_cues(text, desk.channels) catch bad { fail Problem.bad_line(bad) }
 }
 
 // Returns the position of the excerpt's first cue, and the one after its last.
-fn locate(cues: [Cue], excerpt: Excerpt) -> (Size, Size) {
+fn locate(cues: [Cue<Command>], excerpt: Excerpt) -> (Size, Size) {
   claim if succeeds and result is (from, to) {
     from <= to <= cues.size
       and (if excerpt.first is some(number) {
@@ -118,11 +119,11 @@ fn locate(cues: [Cue], excerpt: Excerpt) -> (Size, Size) {
 }
 
 // The number has to be in the show, since taking the nearest cue would hide a typing mistake.
-fn position_of(cues: [Cue], number: CueNumber) -> Size {
+fn position_of(cues: [Cue<Command>], number: CueNumber) -> Size {
   cues.find_where(cue => cue.heading.number == number) else fail Problem.no_such_cue(number)
 }
 
-spec fn has_cue(cues: [Cue], number: CueNumber) -> Bool {
+spec fn has_cue(cues: [Cue<Command>], number: CueNumber) -> Bool {
   any cue in cues { cue.heading.number == number }
 }
 
@@ -135,17 +136,17 @@ spec fn Excerpt.is_backward(self) -> Bool {
 }
 
 // Its ends are cues of the show, and in order.
-spec fn Excerpt.is_in(self, cues: [Cue]) -> Bool {
+spec fn Excerpt.is_in(self, cues: [Cue<Command>]) -> Bool {
   (if @first is some(number) { has_cue(cues, number) })
     and (if @last is some(number) { has_cue(cues, number) })
     and not @is_backward()
 }
 
-spec fn Excerpt.start_in(self, cues: [Cue]) -> Int {
+spec fn Excerpt.start_in(self, cues: [Cue<Command>]) -> Int {
   cues.find_where(cue => @has(cue.heading.number)) else 0
 }
 
 // It has the `count` cues from position `start` on, and no others.
-spec fn Excerpt.spans(self, cues: [Cue], start: Int, count: Int) -> Bool {
+spec fn Excerpt.spans(self, cues: [Cue<Command>], start: Int, count: Int) -> Bool {
   every at, cue in cues { @has(cue.heading.number) == (start <= at < start + count) }
 }

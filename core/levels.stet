@@ -108,39 +108,6 @@ pub fn Levels.first_above(self, limit: Channel) -> Channel? {
   none
 }
 
-// Works out what one cue's settings give each channel. It merges halves, since adding the settings
-// one at a time would take quadratic time on a cue that lists every lamp.
-pub fn settle(settings: [Setting], overlap: Overlap) -> Levels {
-  decreases settings.size
-  claim every channel: Channel {
-    result.get(channel) == stated_level(settings, overlap, channel)
-  }
-
-  if settings.is_empty() { return Levels.new() }
-  if settings.size == 1 { return Levels.of(settings[0]) }
-
-  half = settings.size / 2
-  earlier = settle(settings[..half], overlap)
-  later = settle(settings[half..], overlap)
-  prove every channel: Channel {
-    stated_level(settings, overlap, channel)
-      == winner(earlier.get(channel), later.get(channel), overlap)
-  } by {
-    settles_in_halves(settings, half, overlap, channel)
-  }
-
-  earlier.merge(later, (a, b) => winner(a, b, overlap))
-}
-
-fn winner(earlier: Level?, later: Level?, overlap: Overlap) -> Level? {
-  a = earlier else return later
-  b = later else return earlier
-  match overlap {
-    :highest => max(a, b)
-    :latest => b
-  }
-}
-
 // Returns the first channel of a step, or one past the last channel if there are no more steps.
 fn start_of(steps: [Step], at: Size) -> Int {
   if at < steps.size { steps[at].from } else { Int(last_channel) + 1 }
@@ -161,18 +128,4 @@ spec fn is_in_order(steps: [Step]) -> Bool {
 spec fn level_in(steps: [Step], channel: Int) -> Level? {
   last = steps.last() else return none
   if last.from <= channel { last.level } else { level_in(steps[..steps.size - 1], channel) }
-}
-
-// Either rule gives the same answer wherever the settings are split.
-proof fn settles_in_halves(settings: [Setting], half: Size, overlap: Overlap, channel: Channel) {
-  require half <= settings.size
-  claim stated_level(settings, overlap, channel) == winner(
-    stated_level(settings[..half], overlap, channel),
-    stated_level(settings[half..], overlap, channel),
-    overlap,
-  )
-
-  if half < settings.size {
-    settles_in_halves(settings[..settings.size - 1], half, overlap, channel)
-  }
 }

@@ -3,19 +3,26 @@
 
 import ./show { Channel, Cue, Desk, Level, Overlap, Setting }
 
-pub spec fn covers(setting: Setting, channel: Int) -> Bool {
-  setting.first <= channel <= setting.last
+// Gives one level to some channels.
+pub trait Assignment: Owned {
+  spec covers(self, channel: Channel) -> Bool
+  spec given(self) -> Level
+}
+
+pub Setting is Assignment {
+  spec fn covers(self, channel: Channel) -> Bool { @first <= channel <= @last }
+  spec fn given(self) -> Level { @level }
 }
 
 // The level that a cue's settings give a channel, or none if they don't mention it.
-pub spec fn stated_level(settings: [Setting], overlap: Overlap, channel: Int) -> Level? {
+pub spec fn stated_level(settings: [any Assignment], overlap: Overlap, channel: Channel) -> Level? {
   last = settings.last() else return none
   so_far = stated_level(settings[..settings.size - 1], overlap, channel)
-  if not covers(last, channel) { return so_far }
-  if overlap is :highest and so_far is some(level) and level > last.level {
+  if not last.covers(channel) { return so_far }
+  if overlap is :highest and so_far is some(level) and level > last.given() {
     level
   } else {
-    last.level
+    last.given()
   }
 }
 
@@ -27,19 +34,28 @@ pub spec fn ascends(settings: [Setting]) -> Bool {
 }
 
 // Each cue has a higher number than those before it.
-pub spec fn numbers_rise(cues: [Cue]) -> Bool {
+pub spec fn numbers_rise<S: Owned>(cues: [Cue<S>]) -> Bool {
   every i in 0..cues.size {
     every j in i + 1..cues.size { cues[i].heading.number < cues[j].heading.number }
   }
 }
 
 // The cue names no channel beyond `last_channel`, even at zero.
-pub spec fn stays_within(cue: Cue, last_channel: Channel) -> Bool {
-  every setting in cue.settings { setting.last <= last_channel }
+pub spec fn stays_within(cue: Cue<any Assignment>, last_channel: Channel) -> Bool {
+  every setting in cue.settings {
+    every channel: Channel {
+      if setting.covers(channel) { channel <= last_channel }
+    }
+  }
 }
 
 // A channel's level once `desk` has run the cues, if it was at `opening` before them.
-pub spec fn level_after(cues: [Cue], desk: Desk, channel: Int, opening: Level) -> Level {
+pub spec fn level_after(
+  cues: [Cue<any Assignment>],
+  desk: Desk,
+  channel: Channel,
+  opening: Level,
+) -> Level {
   last = cues.last() else return opening
   stated_level(last.settings, desk.overlap, channel) else match desk.storage {
     :scenes => 0
@@ -48,7 +64,12 @@ pub spec fn level_after(cues: [Cue], desk: Desk, channel: Int, opening: Level) -
 }
 
 // A channel's level in the cue at position `at` of a show, which opens on a dark stage.
-pub spec fn level_in_show(cues: [Cue], at: Int, desk: Desk, channel: Int) -> Level {
+pub spec fn level_in_show(
+  cues: [Cue<any Assignment>],
+  at: Int,
+  desk: Desk,
+  channel: Channel,
+) -> Level {
   if 0 <= at < cues.size { level_after(cues[..at + 1], desk, channel, 0) } else { 0 }
 }
 
@@ -59,10 +80,14 @@ pub spec fn if_lit(level: Level) -> Level? {
 
 // A channel is unmentioned only if no setting names it, even at zero. Otherwise it gets one of the
 // levels that it was given.
-pub proof fn only_silence_is_unmentioned(settings: [Setting], overlap: Overlap, channel: Channel) {
+pub proof fn only_silence_is_unmentioned(
+  settings: [any Assignment],
+  overlap: Overlap,
+  channel: Channel,
+) {
   claim match stated_level(settings, overlap, channel) {
-    none => every setting in settings { not covers(setting, channel) }
-    some(level) => any setting in settings { covers(setting, channel) and setting.level == level }
+    none => every setting in settings { not setting.covers(channel) }
+    some(level) => any setting in settings { setting.covers(channel) and setting.given() == level }
   }
 }
 

@@ -28,5 +28,6 @@ pub data Fade { up: Seconds, down: Seconds }
 // All of a cue but its levels. With no fade, a desk uses its own default. The label may be empty.
 pub data Heading { number: CueNumber, fade: Fade?, label: Text }
 
-// A cue as a desk stores it, with its settings in the order that they were written.
-pub data Cue { heading: Heading, settings: List<Setting> }
+// A cue as a desk stores it, with its settings in the order that they were written. Those of a cue
+// that's read are Commands, which may name groups.
+pub data Cue<S: Owned = Setting> { heading: Heading, settings: List<S> }

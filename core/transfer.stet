@@ -1,6 +1,7 @@
 // Reconstructs what each cue puts on stage, and stores that as another desk would.
 
-import ./levels { Levels, settle }
+import ./command { Command, settle }
+import ./levels { Levels }
 import ./meaning { ascends, if_lit, level_after, level_in_show, stated_level }
 import ./show { Channel, Cue, CueNumber, Desk, Heading, Level, Setting, Storage }
 
@@ -17,7 +18,7 @@ pub data Scene {
 }
 
 // Plays the cues on `desk`, from a dark stage.
-pub fn reconstruct(cues: [Cue], desk: Desk) -> List<Scene> {
+pub fn reconstruct(cues: [Cue<Command>], desk: Desk) -> List<Scene> {
   claim result.size == cues.size
   claim every at in 0..cues.size { shows(result[at], cues, at, desk) }
 
@@ -37,7 +38,7 @@ pub fn reconstruct(cues: [Cue], desk: Desk) -> List<Scene> {
 
 // Returns cues that look on `target` as those from `start` on do on `source`. The cues before
 // `start` are only played, for the levels that they leave behind.
-pub fn transfer(cues: [Cue], start: Size, source: Desk, target: Desk) -> List<Cue> {
+pub fn transfer(cues: [Cue<Command>], start: Size, source: Desk, target: Desk) -> List<Cue> {
   require start <= cues.size
   claim if succeeds { result.size == cues.size - start }
   claim if succeeds { is_faithful(result, cues, start, source, target) }
@@ -109,7 +110,7 @@ fn changed_level(before: Level?, after: Level?) -> Level? {
 // `written` does on `target` what the cues from `start` on do on `source`.
 pub spec fn is_faithful(
   written: [Cue],
-  cues: [Cue],
+  cues: [Cue<Command>],
   start: Int,
   source: Desk,
   target: Desk,
@@ -139,7 +140,7 @@ pub spec fn is_faithful(
 // `missing` names the cue at position `at`, and a channel that it lights and `target` lacks.
 pub spec fn is_lost(
   missing: MissingChannel,
-  cues: [Cue],
+  cues: [Cue<Command>],
   at: Int,
   source: Desk,
   target: Desk,
@@ -151,14 +152,14 @@ pub spec fn is_lost(
 }
 
 // `scene` is what the cue at position `at` puts on stage.
-spec fn holds(scene: Levels, cues: [Cue], at: Int, desk: Desk) -> Bool {
+spec fn holds(scene: Levels, cues: [Cue<Command>], at: Int, desk: Desk) -> Bool {
   every channel: Channel {
     scene.get(channel) == if_lit(level_in_show(cues, at, desk, channel))
   }
 }
 
 // `scene` says what the cue at position `at` states and lights.
-pub spec fn shows(scene: Scene, cues: [Cue], at: Int, desk: Desk) -> Bool {
+pub spec fn shows(scene: Scene, cues: [Cue<Command>], at: Int, desk: Desk) -> Bool {
   0 <= at < cues.size
     and scene.heading == cues[at].heading
     and ascends(scene.stated)
@@ -178,14 +179,14 @@ spec fn fits(cue: Cue, desk: Desk) -> Bool {
 }
 
 // `cue` mentions just the channels that change at position `at`.
-spec fn names_changes(cue: Cue, cues: [Cue], at: Int, desk: Desk) -> Bool {
+spec fn names_changes(cue: Cue, cues: [Cue<Command>], at: Int, desk: Desk) -> Bool {
   every channel: Channel {
     (stated_level(cue.settings, desk.overlap, channel) is none)
       == (level_in_show(cues, at, desk, channel) == level_in_show(cues, at - 1, desk, channel))
   }
 }
 
-pub spec fn lights_above(cues: [Cue], at: Int, desk: Desk, limit: Channel) -> Bool {
+pub spec fn lights_above(cues: [Cue<Command>], at: Int, desk: Desk, limit: Channel) -> Bool {
   any channel: Channel {
     channel > limit and level_in_show(cues, at, desk, channel) > 0
   }

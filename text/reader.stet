@@ -1,18 +1,16 @@
 // Reads a cue file into the cues that it states. README.md describes the format.
 
+import ../core/command { Command, Group, Range, Selection }
 import ../core/meaning { numbers_rise, stays_within }
-import ../core/show { Channel, Cue, CueNumber, Fade, Heading, Level, Seconds, Setting }
+import ../core/show { Channel, Cue, CueNumber, Fade, Heading, Level, Seconds }
 import ./line { Line, split_lines }
 import ./writer { is_writable }
 
-data Range { first: Channel, last: Channel } where first <= last
+// Each group, under its name in lower case.
+type Groups = Map<List<u8>, Group>
 
-// Each group's channels, under its name in lower case.
-type Groups = Map<List<u8>, List<Range>>
-
-// Reads the file of a desk whose last channel is `channels`. A group becomes its ranges, and
-// overlaps are left as they're written.
-pub fn read_cues(text: [u8], channels: Channel) -> List<Cue> {
+// Reads the file of a desk whose last channel is `channels`. Overlaps are left as they're written.
+pub fn read_cues(text: [u8], channels: Channel) -> List<Cue<Command>> {
   claim if succeeds { numbers_rise(result) }
   claim if succeeds {
     every cue in result { stays_within(cue, channels) and is_writable(cue.heading) }
@@ -23,7 +21,7 @@ pub fn read_cues(text: [u8], channels: Channel) -> List<Cue> {
     result.map(cue => cue.heading) == read_heading.calls.filter_map(call => call.result)
   }
 
-  var cues = List<Cue>(), groups: Groups = Map(), lines = split_lines(text)
+  var cues = List<Cue<Command>>(), groups: Groups = Map(), lines = split_lines(text)
   for edit line in lines {
     invariant cues.map(cue => cue.heading) == read_heading.calls.filter_map(call => call.result)
     invariant numbers_rise(cues)
@@ -80,11 +78,15 @@ fn read_seconds(edit line: Line) -> Seconds {
 fn define_group(edit line: Line, edit groups: Groups, channels: Channel) {
   claim if all_within(old groups, channels) { all_within(groups, channels) }
 
-  // The group has every range that was read, and no other group changes.
+  // The group has just the channels that were read, and no other group changes.
   claim if succeeds {
     last Line.name returned some(defined)
       and not (old groups).has(defined)
-      and groups.get(defined) == read_range.calls.filter_map(call => call.result)
+      and groups.get(defined) is some(group)
+      and (every channel: Channel {
+        group.has(channel)
+          == any range in read_range.calls.filter_map(call => call.result) { range.has(channel) }
+      })
       and every other: List<u8> {
         other == defined or groups.get(other) == (old groups).get(other)
       }
@@ -99,70 +101,73 @@ fn define_group(edit line: Line, edit groups: Groups, channels: Channel) {
 
   var members = List<Range>()
   loop {
-    invariant is_within(members, channels)
+    invariant every range in members { range.last <= channels }
     invariant members == read_range.calls.filter_map(call => call.result)
 
     members.push(read_range(edit line, channels))
     if not line.skip_sign(',') { break }
   }
 
-  groups[name] = members
+  groups[name] = Group.of(members)
 }
 
 // Reads a line of levels, and adds them to a cue's settings.
-fn add_levels(edit line: Line, edit settings: List<Setting>, groups: Groups, channels: Channel) {
+fn add_levels(edit line: Line, edit settings: List<Command>, groups: Groups, channels: Channel) {
   // Earlier lines are kept, and all that this one selects gets its level.
   claim if succeeds {
-    last read_selection returned selected
+    last read_selections returned selected
       and last read_level returned given
-      and settings == old settings + selected.map(range => range.at(given))
+      and settings == old settings + selected.map(selection => Command { selection, level: given })
   }
 
-  ranges = read_selection(edit line, groups, channels)
+  selections = read_selections(edit line, groups, channels)
   level = read_level(edit line)
-  for at, range in ranges {
-    invariant settings == old settings + ranges[..at].map(done => done.at(level))
+  for at, selection in selections {
+    invariant settings
+      == old settings + selections[..at].map(done => Command { selection: done, level })
 
-    settings.push(Setting { first: range.first, last: range.last, level })
+    settings.push(Command { selection, level })
   }
 }
 
-fn read_selection(edit line: Line, groups: Groups, channels: Channel) -> List<Range> {
-  claim if succeeds and all_within(groups, channels) { is_within(result, channels) }
+fn read_selections(edit line: Line, groups: Groups, channels: Channel) -> List<Selection> {
+  claim if succeeds and all_within(groups, channels) {
+    every selection in result { is_within(selection, channels) }
+  }
 
-  // No lamp is lost: it has every range that was read, and every member of each group that's named.
+  // No lamp is lost: it has every range that was read, and each group that's named.
   claim if succeeds {
-    every read_range returned range { result.has(range) }
+    every read_range returned range { result.has(:range(range)) }
   }
 
   claim if succeeds {
     every Line.name returned found {
       if found is some(name) {
-        groups.get(name) is some(members) and every member in members { result.has(member) }
+        groups.get(name) is some(group) and result.has(:group(group))
       }
     }
   }
 
   // Nor is one added.
   claim if succeeds {
-    every range in result {
-      read_range returned range
-        or any Line.name returned some(name) {
-          groups.get(name) is some(members) and members.has(range)
-        }
+    every selection in result {
+      match selection {
+        :range(range) => read_range returned range
+        :group(group) => any Line.name returned some(name) { groups.get(name) == group }
+      }
     }
   }
 
-  var ranges = List<Range>()
+  var selections = List<Selection>()
   loop {
     if line.name() is some(name) {
-      members = groups.get(name) else fail line.error(:unknown_group)
-      ranges.extend(members)
+      group = groups.get(name) else fail line.error(:unknown_group)
+      selections.push(:group(group))
     } else {
-      ranges.push(read_range(edit line, channels))
+      selections.push(:range(read_range(edit line, channels)))
     }
 
-    if not line.skip_sign(',') { return ranges }
+    if not line.skip_sign(',') { return selections }
   }
 }
 
@@ -189,12 +194,12 @@ fn read_level(edit line: Line) -> Level {
   Level.of(number) else fail line.error(:bad_level)
 }
 
-spec fn Range.at(self, level: Level) -> Setting { Setting { first: @first, last: @last, level } }
-
-spec fn is_within(ranges: [Range], channels: Channel) -> Bool {
-  every range in ranges { range.last <= channels }
+spec fn is_within(selection: Selection, channels: Channel) -> Bool {
+  every channel: Channel {
+    if selection.has(channel) { channel <= channels }
+  }
 }
 
 spec fn all_within(groups: Groups, channels: Channel) -> Bool {
-  every _, members in groups { is_within(members, channels) }
+  every _, group in groups { is_within(:group(group), channels) }
 }

@@ -1,3 +1,6 @@
+import ../core/show { Setting }
+import ../tests/helpers { cues_in }
+
 fn set(first: Channel, last: Channel, level: Level) -> Setting { Setting { first, last, level } }
 
 // Returns where and why a file is refused, on a desk with 48 channels.
@@ -17,7 +20,7 @@ test "reads headings, ranges and levels" {
       2 - 3 @ out
     cue 2
     """
-  expect read_cues(text, 48) == [
+  expect cues_in(text, 48) == [
     Cue {
       heading: Heading { number: 1, fade: Fade { up: 3, down: 0.25 }, label: "Bühne #1" },
       settings: [set(1, 4, 50), set(7, 7, 50), set(48, 48, 100)],
@@ -38,7 +41,7 @@ test "a group stands for its channels, in the order that it's named" {
     group bühne_2 = 4-9
       bühne_2 @ 30
     """
-  expect read_cues(text, 48)[0].settings
+  expect cues_in(text, 48)[0].settings
     == [set(20, 20, 80), set(1, 6, 80), set(11, 11, 80), set(4, 9, 30)]
 }
 
@@ -46,7 +49,7 @@ test "a group keeps every member, however many it lists" {
   lamps = List.filled_by(each(1, 5, 48, 300, 5000), at => Channel(2 * at + 1))
   text = "group wash = {lamps.map(lamp => "{lamp}").join(", ")}\ncue 1\n2, wash, 4, wash @ 50"
   wash = lamps.map(lamp => set(lamp, lamp, 50))
-  expect read_cues(text, 10_000)[0].settings == [set(2, 2, 50)] + wash + [set(4, 4, 50)] + wash
+  expect cues_in(text, 10_000)[0].settings == [set(2, 2, 50)] + wash + [set(4, 4, 50)] + wash
 }
 
 test "groups with long names that are nearly the same are told apart" {
@@ -55,13 +58,13 @@ test "groups with long names that are nearly the same are told apart" {
   var text = ""
   for at, name in names { text.add("group {name} = {lamps[at]}\n") }
   text.add("cue 1\n{names.join(", ")} @ 50")
-  expect read_cues(text, 5000)[0].settings == lamps.map(lamp => set(lamp, lamp, 50))
+  expect cues_in(text, 5000)[0].settings == lamps.map(lamp => set(lamp, lamp, 50))
 }
 
 test "any system's line ends are read, with or without a byte order mark" {
   end = each("\n", "\r\n", "\r")
   text = "{each("", "\u{FEFF}")}# Tour{end}cue 1{end}{end}3 @ 0{end}"
-  expect read_cues(text, 48)[0].settings == [set(3, 3, 0)]
+  expect cues_in(text, 48)[0].settings == [set(3, 3, 0)]
   expect refusal("{text}?") == "5:1 bad_channel"
 }
 
@@ -72,7 +75,7 @@ test "a comment may be in any encoding, but a label is UTF-8" {
 
 test "a name may begin with a keyword, or with a letter of any language" {
   name = each("cue_lights", "Cue2", "groups", "full", "out", "fade", "écran", "舞台")
-  expect read_cues("group {name} = 3\ncue 1\n{name} @ 50", 48)[0].settings == [set(3, 3, 50)]
+  expect cues_in("group {name} = 3\ncue 1\n{name} @ 50", 48)[0].settings == [set(3, 3, 50)]
 }
 
 // Returns each byte that makes a readable file when it's put between `before` and `after`.

@@ -1,8 +1,8 @@
 import ../core/show { CueNumber, Fade, Level, Seconds }
-import ./reader { read_cues }
+import ../tests/helpers { cues_in }
 
 test "channels at one level share a line" {
-  cues = read_cues("cue 010.50 fade 2.0/2\n1-3 @ 50\n4 @ out\n5-5 @ 50\n8-9 @ full\ncue 20", 9)
+  cues = cues_in("cue 010.50 fade 2.0/2\n1-3 @ 50\n4 @ out\n5-5 @ 50\n8-9 @ full\ncue 20", 9)
   expect write_cues(cues) == "cue 10.5 fade 2\n  8-9 @ 100\n  1-3,5 @ 50\n  4 @ 0\ncue 20\n"
 }
 
@@ -20,7 +20,7 @@ test "what's written reads back the same" (
 ) {
   fade = times.map(((up, down)) => Fade { up: Seconds.units(up), down: Seconds.units(down) })
   heading = Heading { number: CueNumber.units(number), fade, label }
-  expect read_cues(write_cues([Cue { heading, settings }]), u32.max_value())
+  expect cues_in(write_cues([Cue { heading, settings }]), u32.max_value())
     == [Cue { heading, settings: settings.sorted_by(setting => 100 - setting.level) }]
 }
 
@@ -34,10 +34,10 @@ fn lamp_at(channel: Int, level: Level) -> Setting {
 
 test "a very long line reads back whole" {
   cues = [cue_of(1, List.filled_by(70_000, at => lamp_at(2 * at + 1, 50)))]
-  expect read_cues(write_cues(cues), 140_000) == cues
+  expect cues_in(write_cues(cues), 140_000) == cues
 }
 
 test "a very long show reads back whole" {
   cues = List.filled_by(70_000, at => cue_of(at, [lamp_at(at + 1, Level(at % 101))]))
-  expect read_cues(write_cues(cues), 70_000) == cues
+  expect cues_in(write_cues(cues), 70_000) == cues
 }
