@@ -2,7 +2,7 @@
 // would share any mistake in them.
 
 import ./core/command { Command }
-import ./core/meaning { level_after, only_silence_is_unmentioned, stated_level }
+import ./core/meaning { level_after, stated_level }
 import ./core/show { Channel, Cue, Desk, Overlap }
 
 pub proof fn highest_is_never_beaten(settings: [Command], channel: Channel) {
@@ -23,8 +23,6 @@ pub proof fn latest_has_the_last_word(settings: [Command], at: Size, channel: Ch
 pub proof fn a_zero_is_a_mention(settings: [Command], overlap: Overlap, channel: Channel) {
   claim (stated_level(settings, overlap, channel) is none)
     == every setting in settings { not setting.covers(channel) }
-
-  only_silence_is_unmentioned(settings, overlap, channel)
 }
 
 // A lamp that no cue raises never comes on.
