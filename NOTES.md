@@ -8,6 +8,18 @@
   cue leave channel 3 at 80 if it's in the wash.
 - **Should group definitions reach the other desk?** Here they don't. A written cue names channels,
   so that the target's overlap rule can't change it.
+- **Should a file have to say where it ends?** Here it needn't, so one that's cut short can convert
+  with no warning: `1-24 @ 100` that has lost its last byte is read as 10. A closing line would catch
+  that, if the desks write one.
+- **Should a level that changes nothing reach a desk that stores changes?** Here it doesn't, and the
+  show looks the same. But designers restate a level, often a zero, so that a later edit to an earlier
+  cue stops there, and that protection is lost.
+- **Do any desks end lines in other ways,** such as U+2028 or a form feed? Here those don't end a
+  comment, so levels that an editor shows on the next line are taken as part of it. They could be
+  refused instead, but comments could then no longer be in any encoding.
+- **Should group names have to be UTF-8 letters?** Here they're compared byte by byte, ignoring
+  the case of A to Z. So `bühne` and `BÜHNE` are two groups, a no-break space is part of a name, and
+  two Shift JIS names can be taken for one.
 
 ## Rules that must always hold
 1. Every channel has the same level in every cue after conversion as it had before.

@@ -37,7 +37,7 @@ LF, CR LF or CR. The program exits with 1 if it refuses a file, and 2 if its arg
   to rise. A fade is in seconds: one time, or up/down. Both take up to three decimal places.
 - A **level** is a whole percent, `full` or `out`. It goes to a list of channels, ranges and groups.
 - A **group** lists channels and ranges. It's defined once, before it's used. Its name begins with a
-  letter, and may go on with letters, digits, `_` and `.`.
+  letter, and may go on with letters, digits, `_` and `.`. Every byte outside ASCII counts as a letter.
 - If a cue gives a channel several levels, the source desk's profile says whether the `highest` or
   the `latest` wins.
 - Keywords and names ignore the case of A to Z. Lines may end with LF, CR LF or CR. Labels are UTF-8.
@@ -76,9 +76,10 @@ int main(void) {
 | `cues_parse_cue_number` | A cue number for an excerpt. In C, cue numbers and seconds are in thousandths. |
 | `cues_Problem_message` | Why a file was refused. Free it with `cues_drop_Text`. |
 
-The library keeps no state, and opens no files. A call aborts the process if memory runs out, or if
-a profile is invalid, such as one with no channels. To get a status instead, call `cues_try_convert`,
-as hosts/c/cue_transfer.c does.
+The library keeps no state, and opens no files. A call aborts the process if memory or stack runs out,
+or if a profile is invalid, such as one with no channels. To get a status instead, call
+`cues_try_convert`, as hosts/c/cue_transfer.c does. Stet asks that a calling thread have just over
+1 MB of stack. In practice 128 KB is enough for a very large cue, and 64 KB isn't.
 
 ## What's proved, and what's tested
 
@@ -116,8 +117,8 @@ Some steps of reading and writing are proved too:
 
 These are only tested:
 
-- Splitting a file into lines, names and numbers, and refusing bad lines. The tests try every byte at
-  several places in a line.
+- Splitting a file into lines, names and numbers, accepting good lines and refusing bad ones, and
+  that reading always ends. The tests try every byte at several places in a line.
 - Joining the reader's steps, which keeps the groups from one line to the next and puts each line
   under its cue. The tests have 5,000 groups, and a group of 5,000 members.
 - Spelling cues as text, making selections compact, and the words of a refusal.
