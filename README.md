@@ -46,6 +46,15 @@ A written cue has one line for each level, with channels joined into ranges. Gro
 their channels, and comments are left out. For a desk that stores changes, the first cue sets every
 channel of that desk, dark ones too, so that nothing is left of what was on stage.
 
+## Limits
+
+- A file that's cut short isn't noticed. `1-24 @ 100` that has lost its last byte is read as 10.
+- Restated levels aren't passed on. After the first cue, a desk that stores changes isn't given a level
+  that changes nothing, even a deliberate zero.
+- Only LF, CR LF and CR end a line. What follows a U+2028 or a form feed in a comment is still comment.
+- Names are compared as bytes, ignoring the case of A to Z. So `bühne` and `BÜHNE` are two groups, and
+  two Shift JIS names can be taken for one.
+
 ## Calling it from C
 
 ```c
