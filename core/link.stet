@@ -1,0 +1,57 @@
+// Works out which channel goes to which on one line of a patch. Ranges are kept whole, so a wide
+// one costs no more than a single lamp.
+
+import ./command { Range }
+import ./show { Channel }
+
+// One source goes to every target, every source goes to one target, or they pair off in order.
+pub data Link { sources: Range, targets: Range }
+  where sources.first == sources.last
+    or targets.first == targets.last
+    or sources.last - sources.first == targets.last - targets.first
+
+// Returns the links between the two sides of a line, or none if their counts don't allow any.
+pub fn link_up(sources: [Range], targets: [Range]) -> List<Link>? {
+  if sources is [only] and only.first == only.last {
+    targets.map(range => Link { sources: only, targets: range })
+  } else if targets is [only] and only.first == only.last {
+    sources.map(range => Link { sources: range, targets: only })
+  } else {
+    pair_off(sources, targets)
+  }
+}
+
+// Returns none if one side has more channels than the other.
+fn pair_off(sources: [Range], targets: [Range]) -> List<Link>? {
+  var links = List<Link>(), from = Cursor {}, to = Cursor {}
+  while from.at < sources.size and to.at < targets.size {
+    count = min(from.left_in(sources), to.left_in(targets))
+    links.push(Link { sources: from.advance(sources, count), targets: to.advance(targets, count) })
+  }
+
+  if from.at == sources.size and to.at == targets.size { links } else { none }
+}
+
+// A place on one side of a line: `used` channels into the range at position `at`.
+data Cursor { at: Size = 0, used: Size = 0 }
+
+// Returns how many channels are left in the cursor's range.
+fn Cursor.left_in(self, ranges: [Range]) -> Int {
+  require @at < ranges.size
+
+  Int(ranges[@at].last) - ranges[@at].first + 1 - @used
+}
+
+// Moves past the next `count` channels, and returns them.
+fn Cursor.advance(edit self, ranges: [Range], count: Int) -> Range {
+  require @at < ranges.size and 1 <= count <= @left_in(ranges)
+
+  first = ranges[@at].first + @used
+  self = if count == @left_in(ranges) {
+    Cursor { at: @at + 1 }
+  } else {
+    Cursor { at: @at, used: @used + count }
+  }
+
+  Range { first: Channel(first), last: Channel(first + count - 1) }
+}
