@@ -1,4 +1,4 @@
-// Splits a cue file into lines, and a line into words and signs.
+// Splits a cue file or a patch into lines, and a line into words and signs.
 
 // Why a line can't be read.
 pub table Fault    | message: Str {
@@ -17,6 +17,10 @@ pub table Fault    | message: Str {
   missing_level    | "expected a comma, or @ and a level"
   bad_level        | "expected a whole level from 0 to 100, full or out"
   extra_text       | "expected the end of the line"
+  missing_targets  | "expected a comma, or > and the target channels or cut"
+  no_such_target   | "the target desk has no such channel"
+  repeated_source  | "a source channel can be named only once"
+  uneven_sides     | "expected as many channels on each side, or just one on either"
 }
 
 // Lines and columns count from 1, and a column is a byte.
@@ -50,6 +54,12 @@ pub fn split_lines(text: [u8]) -> List<Line> {
 
 pub fn Line.error(self, fault: Fault) -> BadLine {
   BadLine { line: @number, column: @start + 1, fault }
+}
+
+// The error to report at the next word, for a fault that's only found once more has been read.
+pub fn Line.error_ahead(edit self, fault: Fault) -> BadLine {
+  @skip_blanks()
+  @error(fault)
 }
 
 // Returns true if no more than a comment is left.

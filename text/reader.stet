@@ -3,7 +3,7 @@
 import ../core/command { Command, Group, Range, Selection }
 import ../core/meaning { numbers_rise, stays_within }
 import ../core/show { Channel, Cue, CueNumber, Fade, Heading, Level, Seconds }
-import ./line { Line, split_lines }
+import ./line { Fault, Line, split_lines }
 import ./writer { is_writable }
 
 // Each group, under its name in lower case.
@@ -171,18 +171,19 @@ fn read_selections(edit line: Line, groups: Groups, channels: Channel) -> List<S
   }
 }
 
-fn read_range(edit line: Line, channels: Channel) -> Range {
-  first = read_channel(edit line, channels)
-  last = if line.skip_sign('-') { read_channel(edit line, channels) } else { first }
+// `unknown` is the fault for a number that isn't one of the desk's `channels`.
+pub fn read_range(edit line: Line, channels: Channel, unknown: Fault = :no_such_channel) -> Range {
+  first = read_channel(edit line, channels, unknown)
+  last = if line.skip_sign('-') { read_channel(edit line, channels, unknown) } else { first }
 
   // 21-3 is as likely to be a slip for 21-30 as for 3-21.
   if last < first { fail line.error(:backward_range) }
   Range { first, last }
 }
 
-fn read_channel(edit line: Line, channels: Channel) -> Channel {
+fn read_channel(edit line: Line, channels: Channel, unknown: Fault) -> Channel {
   number = line.word().parse_digits(10) else fail line.error(:bad_channel)
-  if not 1 <= number <= channels { fail line.error(:no_such_channel) }
+  if not 1 <= number <= channels { fail line.error(unknown) }
   Channel(number)
 }
 
