@@ -10,7 +10,7 @@ pub spec fn Range.has(self, channel: Channel) -> Bool { @first <= channel <= @la
 
 // The members are the channels that have a level. Every mention of a group shares them, since a
 // copy for each would let a small file fill the memory.
-pub type Group { members: Frozen<Levels> }
+pub type Group { pub readonly members: Frozen<Levels> }
 
 pub spec fn Group.has(self, channel: Channel) -> Bool { @members.get(channel) is not none }
 

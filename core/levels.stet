@@ -32,6 +32,22 @@ pub fn Levels.of(setting: Setting) -> Levels {
   Levels { steps: [start, Step { from: setting.last + 1, level: none }] }
 }
 
+// Returns none unless the settings ascend.
+pub fn Levels.of_ascending(settings: [Setting]) -> Levels? {
+  claim if settings.size <= 1 { result is not none }
+
+  var steps = List<Step>(), next = 1
+  for setting in settings {
+    if setting.first < next { return none }
+    if setting.first > next { steps.push(Step { from: Channel(next), level: none }) }
+    steps.push(Step { from: setting.first, level: setting.level })
+    next = Int(setting.last) + 1
+  }
+
+  if next <= last_channel { steps.push(Step { from: Channel(next), level: none }) }
+  Levels { steps }
+}
+
 // Combines each channel's two levels.
 pub fn Levels.merge(self, other: Levels, combine: pure fn(Level?, Level?) -> Level?) -> Levels {
   proved require combine(none, none) is none
@@ -88,8 +104,21 @@ pub fn Levels.settings(self) -> List<Setting> {
   settings
 }
 
+// Returns a run of channels that begins at `first` and is all at one level, with none taken as 0.
+pub fn Levels.run_from(self, first: Channel) -> Setting {
+  next = @steps.partition_point(step => step.from <= first)
+  Setting {
+    first,
+    last: Channel(start_of(@steps, next) - 1),
+    level: level_before(@steps, next) else 0,
+  }
+}
+
+// Returns the first channel that has a level.
+pub fn Levels.first(self) -> Channel? { @first_above(0) }
+
 // Returns the first channel above `limit` that has a level.
-pub fn Levels.first_above(self, limit: Channel) -> Channel? {
+pub fn Levels.first_above(self, limit: u32) -> Channel? {
   claim if result is some(channel) { channel > limit and @get(channel) is not none }
   claim if result is none {
     every channel: Channel { channel <= limit or @get(channel) is none }

@@ -2,13 +2,38 @@
 // one costs no more than a single lamp.
 
 import ./command { Range }
-import ./show { Channel }
+import ./levels { Levels }
+import ./show { Channel, Setting }
 
 // One source goes to every target, every source goes to one target, or they pair off in order.
 pub data Link { sources: Range, targets: Range }
   where sources.first == sources.last
     or targets.first == targets.last
     or sources.last - sources.first == targets.last - targets.first
+
+// Adds what the link gives its targets in a scene. A dark source gives them 0.
+pub fn Link.carry(self, scene: Levels, edit sent: List<Setting>) {
+  var from = @sources.first
+  loop {
+    run = scene.run_from(from)
+    last = min(run.last, @sources.last)
+    targets = @targets_of(Range { first: from, last })
+    sent.push(Setting { first: targets.first, last: targets.last, level: run.level })
+    if last == @sources.last { return }
+    from = last + 1
+  }
+}
+
+// Returns the targets that some of the link's sources go to.
+fn Link.targets_of(self, part: Range) -> Range {
+  require @sources.first <= part.first and part.last <= @sources.last
+
+  if @sources.first == @sources.last or @targets.first == @targets.last { return @targets }
+  Range {
+    first: @targets.first + (part.first - @sources.first),
+    last: @targets.first + (part.last - @sources.first),
+  }
+}
 
 // Returns the links between the two sides of a line, or none if their counts don't allow any.
 pub fn link_up(sources: [Range], targets: [Range]) -> List<Link>? {

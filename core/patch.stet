@@ -1,6 +1,72 @@
 // Puts a scene into the target desk's channel numbers.
 
-import ./command { Range }
+import ./command { Group, Range }
+import ./levels { Levels }
 import ./link { Link }
+import ./overlay { overlay }
+import ./show { Channel, Level, Setting }
 
-pub data Patch { links: List<Link>, cuts: List<Range> }
+// A patch to a desk whose last channel is `channels`.
+pub type Patch {
+  pub readonly links: List<Link>,
+  pub readonly cuts: List<Range>,
+  pub readonly channels: Channel,
+  // The source channels that keep their numbers have a level here.
+  kept: Levels,
+  // Those with no place have one here.
+  unplaced: Levels,
+}
+
+// Why a scene can't be patched: a lit source channel has no place, or a target would get two
+// levels.
+pub type Misfit = no_place(Channel) | two_levels(Channel)
+
+pub fn Patch.new(take links: List<Link>, take cuts: List<Range>, channels: Channel) -> Patch {
+  // The order is only for the speed of `overlay`.
+  links.sort_by_int(link => link.targets.first)
+
+  named = channels_in(links.map(link => link.sources) + cuts)
+  unnamed = up_to(u32.max_value()).merge(named, if_outside)
+  free = up_to(channels).merge(channels_in(links.map(link => link.targets)), if_outside)
+  Patch {
+    links,
+    cuts,
+    channels,
+    kept: unnamed.merge(free, if_inside),
+    unplaced: unnamed.merge(free, if_outside),
+  }
+}
+
+// Returns the scene in the target's numbers. In both, only the lit channels have a level.
+pub fn Patch.place(self, scene: Levels) -> Levels fails Misfit {
+  // Most conversions have no patch, and shouldn't pay for the merges below.
+  if @links.is_empty() and @cuts.is_empty() {
+    if scene.first_above(@channels) is some(channel) { fail :no_place(channel) }
+    return scene
+  }
+
+  if @unplaced_in(scene).first() is some(channel) { fail :no_place(channel) }
+
+  var sent = List<Setting>()
+  for link in @links { link.carry(scene, edit sent) }
+  moved = overlay(sent)
+  if moved.clash is some(channel) { fail :two_levels(channel) }
+  scene
+    .merge(@kept, if_inside)
+    .merge(moved.levels, (kept, level) => if level == 0 { none } else { level else kept })
+}
+
+// Keeps just the levels of source channels that have no place.
+pub fn Patch.unplaced_in(self, levels: Levels) -> Levels { levels.merge(@unplaced, if_inside) }
+
+fn channels_in(ranges: [Range]) -> Levels { Group.of(ranges).members }
+
+fn up_to(last: Channel) -> Levels { Levels.of(Setting { first: 1, last, level: 100 }) }
+
+fn if_inside(level: Level?, member: Level?) -> Level? {
+  if member is none { none } else { level }
+}
+
+fn if_outside(level: Level?, member: Level?) -> Level? {
+  if member is none { level } else { none }
+}

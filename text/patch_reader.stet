@@ -31,7 +31,7 @@ pub fn read_patch(text: [u8], last_source: Channel, last_target: Channel) -> Pat
     }
   }
 
-  Patch { links, cuts }
+  Patch.new(links, cuts, last_target)
 }
 
 fn read_sources(edit line: Line, edit named: Named, channels: Channel) -> List<Range> {
