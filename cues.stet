@@ -5,11 +5,12 @@
 must only panic explicitly
 
 import ./core/command { Command }
-import ./core/show { Cue, CueNumber, Desk }
-import ./core/transfer {
-  MissingChannel, Scene, is_faithful, is_lost, lights_above, reconstruct, shows, transfer,
-}
+import ./core/meaning { level_in_show }
+import ./core/patch { Patch }
+import ./core/show { Channel, Cue, CueNumber, Desk }
+import ./core/transfer { Refusal, Scene, is_faithful, lights_above, reconstruct, shows, transfer }
 import ./text/line { BadLine }
+import ./text/patch_reader { read_patch }
 import ./text/reader { parse_decimal, read_cues }
 import ./text/writer { decimal_text, write_cues }
 
@@ -17,12 +18,23 @@ import ./text/writer { decimal_text, write_cues }
 // show, and with no `last` it runs to the end.
 pub data Excerpt { first: CueNumber? = none, last: CueNumber? = none }
 
+// A cue lights a channel that the target desk doesn't have.
+pub data MissingChannel { cue: CueNumber, channel: Channel }
+
+// A cue, and a channel in it that can't be patched.
+pub data CueChannel { cue: CueNumber, channel: Channel }
+
 // Why a file was refused.
 pub type Problem =
   | bad_line(BadLine)
   | no_such_cue(CueNumber)
   | backward_excerpt
   | missing_channel(MissingChannel)
+  | bad_patch_line(BadLine)
+  // A lit source channel has no place, since the patch lists its number as a target.
+  | displaced_channel(CueChannel)
+  // The sources that share this target channel differ.
+  | two_levels(CueChannel)
 
 // Returns a sentence for the operator.
 export fn Problem.message(self) -> Text {
@@ -31,6 +43,10 @@ export fn Problem.message(self) -> Text {
     :no_such_cue(number) => "the show has no cue {decimal_text(number)}"
     :backward_excerpt => "the excerpt's last cue comes before its first"
     :missing_channel(missing) => "cue {decimal_text(missing.cue)} lights channel {missing.channel}, which the target desk lacks"
+    :bad_patch_line(bad) => "patch line {bad.line}, column {bad.column}: {bad.fault.message}"
+    :displaced_channel(lit) => "cue {decimal_text(lit.cue)} lights channel {lit.channel}, which has no place, since the patch gives its number to another channel"
+    :two_levels(shared) =>
+      "cue {decimal_text(shared.cue)} gives target channel {shared.channel} two levels"
   }
 }
 
@@ -44,7 +60,7 @@ export fn convert(text: [u8], source: Desk, target: Desk, excerpt: Excerpt = Exc
     last write_cues(rewritten) returned output
       and result == output
       and excerpt.spans(show, excerpt.start_in(show), rewritten.size)
-      and is_faithful(rewritten, show, excerpt.start_in(show), source, target)
+      and is_faithful(rewritten, show, excerpt.start_in(show), source, target, no_patch(target))
   }
 
   // A file that can be read is refused only for a bad excerpt, or a lit channel that would be lost.
@@ -58,22 +74,30 @@ export fn convert(text: [u8], source: Desk, target: Desk, excerpt: Excerpt = Exc
   // The reason that's given is true.
   claim if read_cues(text, source.channels) returns show and fails problem {
     match problem {
-      :bad_line(_) => false
+      :bad_line(_) | :bad_patch_line(_) | :displaced_channel(_) | :two_levels(_) => false
       :no_such_cue(number) =>
         (excerpt.first == number or excerpt.last == number) and not has_cue(show, number)
       :backward_excerpt => excerpt.is_backward()
       :missing_channel(missing) => excerpt.has(missing.cue)
-        and any at in 0..show.size { is_lost(missing, show, at, source, target) }
+        and missing.channel > target.channels
+        and any at, cue in show {
+          cue.heading.number == missing.cue and level_in_show(show, at, source, missing.channel) > 0
+        }
     }
   }
 
-  cues = read_file(text, source)
-  (start, end) = locate(cues, excerpt)
-  written = transfer(cues[..end], start, source, target) catch missing {
-    fail Problem.missing_channel(missing)
-  }
+  rewrite(text, no_patch(target), source, target, excerpt)
+}
 
-  write_cues(written)
+// Converts as `convert` does, and moves the levels to the target's channel numbers as `patch` says.
+export fn repatch(
+  text: [u8],
+  patch: [u8],
+  source: Desk,
+  target: Desk,
+  excerpt: Excerpt = Excerpt {},
+) -> Text fails Problem {
+  rewrite(text, read_patch_file(patch, source, target), source, target, excerpt)
 }
 
 // Reads a cue file of `desk`, and returns what each cue says and what it puts on stage.
@@ -90,6 +114,34 @@ export fn read_scenes(text: [u8], desk: Desk) -> List<Scene> fails Problem {
 
 // Reads a cue number, such as 12.5, as a file would have it.
 export fn parse_cue_number(text: [u8]) -> CueNumber? { parse_decimal<CueNumber>(text) }
+
+fn rewrite(text: [u8], patch: Patch, source: Desk, target: Desk, excerpt: Excerpt) -> Text {
+  proved require patch.channels == target.channels
+
+  cues = read_file(text, source)
+  (start, end) = locate(cues, excerpt)
+  written = transfer(cues[..end], start, source, target, patch) catch refusal {
+    fail problem_of(refusal, target)
+  }
+
+  write_cues(written)
+}
+
+fn problem_of(refusal: Refusal, target: Desk) -> Problem {
+  cue = refusal.cue
+  match refusal.misfit {
+    :no_place(channel) if channel > target.channels =>
+      :missing_channel(MissingChannel { cue, channel })
+    :no_place(channel) => :displaced_channel(CueChannel { cue, channel })
+    :two_levels(channel) => :two_levels(CueChannel { cue, channel })
+  }
+}
+
+fn no_patch(target: Desk) -> Patch { Patch.new([], [], target.channels) }
+
+fn read_patch_file(text: [u8], source: Desk, target: Desk) -> Patch {
+  read_patch(text, source.channels, target.channels) catch bad { fail Problem.bad_patch_line(bad) }
+}
 
 fn read_file(text: [u8], desk: Desk) -> List<Cue<Command>> {
   read_cues(text, desk.channels) catch bad { fail Problem.bad_line(bad) }

@@ -11,6 +11,14 @@ pub data Link { sources: Range, targets: Range }
     or targets.first == targets.last
     or sources.last - sources.first == targets.last - targets.first
 
+pub spec fn Link.joins(self, from: Channel, to: Channel) -> Bool {
+  @sources.has(from)
+    and @targets.has(to)
+    and (@sources.first == @sources.last
+      or @targets.first == @targets.last
+      or from - @sources.first == to - @targets.first)
+}
+
 // Adds what the link gives its targets in a scene. A dark source gives them 0.
 pub fn Link.carry(self, scene: Levels, edit sent: List<Setting>) {
   var from = @sources.first

@@ -70,3 +70,42 @@ fn if_inside(level: Level?, member: Level?) -> Level? {
 fn if_outside(level: Level?, member: Level?) -> Level? {
   if member is none { level } else { none }
 }
+
+pub spec fn Patch.names(self, from: Channel) -> Bool {
+  (any link in @links { link.sources.has(from) }) or @leaves_out(from)
+}
+
+pub spec fn Patch.leaves_out(self, from: Channel) -> Bool {
+  any range in @cuts { range.has(from) }
+}
+
+// The target desk has this number, and the patch doesn't list it as a target.
+pub spec fn Patch.is_free(self, to: Channel) -> Bool {
+  to <= @channels and every link in @links { not link.targets.has(to) }
+}
+
+pub spec fn Patch.has_no_place(self, from: Channel) -> Bool {
+  not @names(from) and not @is_free(from)
+}
+
+// Source channel `from` goes to target channel `to`.
+pub spec fn Patch.sends(self, from: Channel, to: Channel) -> Bool {
+  (any link in @links { link.joins(from, to) })
+    or (from == to and not @names(from) and @is_free(to))
+}
+
+// One of the source channels that go to `to`, or none if nothing does.
+pub spec fn Patch.source_of(self, to: Channel) -> Channel? {
+  claim match result {
+    some(from) => @sends(from, to)
+    none => every from: Channel { not @sends(from, to) }
+  }
+
+  if @links.first_where(link => link.targets.has(to)) is some(link) {
+    Channel(min(Int(link.sources.first) + to - link.targets.first, link.sources.last))
+  } else if to <= @channels and not @names(to) {
+    to
+  } else {
+    none
+  }
+}

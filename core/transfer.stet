@@ -3,10 +3,11 @@
 import ./command { Command, settle }
 import ./levels { Levels }
 import ./meaning { ascends, if_lit, level_after, level_in_show, stated_level }
+import ./patch { Misfit, Patch }
 import ./show { Channel, Cue, CueNumber, Desk, Heading, Level, Setting, Storage }
 
-// A cue lights a channel that the target desk doesn't have.
-pub data MissingChannel { cue: CueNumber, channel: Channel }
+// Why a cue can't be written for the target desk.
+pub data Refusal { cue: CueNumber, misfit: Misfit }
 
 // What one cue says, and what it puts on stage. Both lists ascend, and name no channel twice.
 pub data Scene {
@@ -38,40 +39,45 @@ pub fn reconstruct(cues: [Cue<Command>], desk: Desk) -> List<Scene> {
 
 // Returns cues that look on `target` as those from `start` on do on `source`. The cues before
 // `start` are only played, for the levels that they leave behind.
-pub fn transfer(cues: [Cue<Command>], start: Size, source: Desk, target: Desk) -> List<Cue> {
+pub fn transfer(
+  cues: [Cue<Command>],
+  start: Size,
+  source: Desk,
+  target: Desk,
+  patch: Patch,
+) -> List<Cue> {
+  proved require patch.channels == target.channels
   require start <= cues.size
   claim if succeeds { result.size == cues.size - start }
-  claim if succeeds { is_faithful(result, cues, start, source, target) }
+  claim if succeeds { is_faithful(result, cues, start, source, target, patch) }
 
-  // It refuses exactly when a lit channel would be lost.
-  claim fails == any at in start..cues.size { lights_above(cues, at, source, target.channels) }
-  claim if fails missing {
-    any at in start..cues.size { is_lost(missing, cues, at, source, target) }
-  }
+  // It refuses exactly when a lit channel would be lost, or a target would get two levels.
+  claim fails == any at in start..cues.size { not can_patch(cues, at, source, patch) }
+  claim if fails refusal { is_earliest(refusal, cues, start, source, patch) }
 
-  var written = List<Cue>(), before = Levels.new()
+  // `before` is in the source's numbers, and `shown` in the target's.
+  var written = List<Cue>(), before = Levels.new(), shown = Levels.new()
   for at, cue in cues {
     invariant holds(before, cues, at - 1, source)
     invariant written.size == max(at - start, 0)
-    invariant every done in start..at { not lights_above(cues, done, source, target.channels) }
+    invariant every done in start..at { can_patch(cues, done, source, patch) }
+    invariant if at > start { holds_patched(shown, cues, at - 1, source, patch) }
     invariant if target.storage is :changes {
-      every done in 1..written.size { names_changes(written[done], cues, start + done, source) }
+      every done in 1..written.size {
+        names_changes(written[done], cues, start + done, source, patch)
+      }
     }
 
     scene = play(before, settle(cue.settings, source.overlap), source.storage)
     if at >= start {
-      if scene.first_above(target.channels) is some(channel) {
-        prove lights_above(cues, at, source, target.channels)
-
-        fail MissingChannel { cue: cue.heading.number, channel }
-      }
-
+      placed = patch.place(scene) catch misfit { fail Refusal { cue: cue.heading.number, misfit } }
       settings = match target.storage {
-        :scenes => scene.settings()
-        :changes => if at == start { in_full(scene, target) } else { changes(before, scene) }
+        :scenes => placed.settings()
+        :changes => if at == start { in_full(placed, target) } else { changes(shown, placed) }
       }
 
       written.push(Cue { heading: cue.heading, settings })
+      shown = placed
     }
 
     before = scene
@@ -107,13 +113,14 @@ fn changed_level(before: Level?, after: Level?) -> Level? {
   if before == after { none } else { after else 0 }
 }
 
-// `written` does on `target` what the cues from `start` on do on `source`.
+// `written` does on `target` what the cues from `start` on do on `source`, in the patch's numbers.
 pub spec fn is_faithful(
   written: [Cue],
   cues: [Cue<Command>],
   start: Int,
   source: Desk,
   target: Desk,
+  patch: Patch,
 ) -> Bool {
   0 <= start <= cues.size - written.size
     and (every at in 0..written.size { written[at].heading == cues[start + at].heading })
@@ -125,7 +132,7 @@ pub spec fn is_faithful(
           target,
           channel,
           if channel <= target.channels { opening } else { 0 },
-        ) == level_in_show(cues, start + at, source, channel)
+        ) == patched_level(cues, start + at, source, patch, channel)
       }
     })
     // No cue names a channel twice, so the target's overlap rule never comes into play. Nor does it
@@ -133,28 +140,99 @@ pub spec fn is_faithful(
     and (every cue in written { fits(cue, target) })
     // After its first cue, a desk that stores changes is given the changes and nothing else.
     and if target.storage is :changes {
-      every at in 1..written.size { names_changes(written[at], cues, start + at, source) }
+      every at in 1..written.size { names_changes(written[at], cues, start + at, source, patch) }
     }
 }
 
-// `missing` names the cue at position `at`, and a channel that it lights and `target` lacks.
-pub spec fn is_lost(
-  missing: MissingChannel,
+// The level that target channel `to` should have in the cue at position `at`. If the cue can be
+// patched, it doesn't matter which of its sources is asked.
+pub spec fn patched_level(
   cues: [Cue<Command>],
   at: Int,
-  source: Desk,
-  target: Desk,
+  desk: Desk,
+  patch: Patch,
+  to: Channel,
+) -> Level {
+  if patch.source_of(to) is some(from) { level_in_show(cues, at, desk, from) } else { 0 }
+}
+
+// The cue at position `at` lights source channel `from`, which has no place.
+pub spec fn is_lost(
+  cues: [Cue<Command>],
+  at: Int,
+  desk: Desk,
+  patch: Patch,
+  from: Channel,
 ) -> Bool {
-  0 <= at < cues.size
-    and missing.cue == cues[at].heading.number
-    and missing.channel > target.channels
-    and level_in_show(cues, at, source, missing.channel) > 0
+  patch.has_no_place(from) and level_in_show(cues, at, desk, from) > 0
+}
+
+// Sources that share target channel `to` differ in the cue at position `at`.
+pub spec fn has_two_levels(
+  cues: [Cue<Command>],
+  at: Int,
+  desk: Desk,
+  patch: Patch,
+  to: Channel,
+) -> Bool {
+  any from: Channel {
+    patch.sends(from, to)
+      and level_in_show(cues, at, desk, from) != patched_level(cues, at, desk, patch, to)
+  }
+}
+
+pub spec fn can_patch(cues: [Cue<Command>], at: Int, desk: Desk, patch: Patch) -> Bool {
+  every channel: Channel {
+    not is_lost(cues, at, desk, patch, channel)
+      and not has_two_levels(cues, at, desk, patch, channel)
+  }
+}
+
+// `refusal` names the first cue from `start` on that can't be patched, and the channel to report.
+pub spec fn is_earliest(
+  refusal: Refusal,
+  cues: [Cue<Command>],
+  start: Size,
+  desk: Desk,
+  patch: Patch,
+) -> Bool {
+  any at in start..cues.size {
+    refusal.cue == cues[at].heading.number
+      and (every earlier in start..at { can_patch(cues, earlier, desk, patch) })
+      and is_lowest(refusal.misfit, cues, at, desk, patch)
+  }
+}
+
+// `misfit` names the cue's lowest channel that's lost, or if none is, its lowest with two levels.
+spec fn is_lowest(misfit: Misfit, cues: [Cue<Command>], at: Int, desk: Desk, patch: Patch) -> Bool {
+  match misfit {
+    :no_place(lowest) => is_lost(cues, at, desk, patch, lowest)
+      and every from: Channel { from >= lowest or not is_lost(cues, at, desk, patch, from) }
+    :two_levels(lowest) => has_two_levels(cues, at, desk, patch, lowest)
+      and (every to: Channel {
+        to >= lowest or not has_two_levels(cues, at, desk, patch, to)
+      })
+      and every from: Channel { not is_lost(cues, at, desk, patch, from) }
+  }
 }
 
 // `scene` is what the cue at position `at` puts on stage.
 spec fn holds(scene: Levels, cues: [Cue<Command>], at: Int, desk: Desk) -> Bool {
   every channel: Channel {
     scene.get(channel) == if_lit(level_in_show(cues, at, desk, channel))
+  }
+}
+
+// The same, in the target's numbers.
+spec fn holds_patched(
+  scene: Levels,
+  cues: [Cue<Command>],
+  at: Int,
+  desk: Desk,
+  patch: Patch,
+) -> Bool {
+  every to: Channel {
+    scene.get(to) == if_lit(patched_level(cues, at, desk, patch, to))
   }
 }
 
@@ -179,10 +257,11 @@ spec fn fits(cue: Cue, desk: Desk) -> Bool {
 }
 
 // `cue` mentions just the channels that change at position `at`.
-spec fn names_changes(cue: Cue, cues: [Cue<Command>], at: Int, desk: Desk) -> Bool {
+spec fn names_changes(cue: Cue, cues: [Cue<Command>], at: Int, desk: Desk, patch: Patch) -> Bool {
   every channel: Channel {
     (stated_level(cue.settings, desk.overlap, channel) is none)
-      == (level_in_show(cues, at, desk, channel) == level_in_show(cues, at - 1, desk, channel))
+      == (patched_level(cues, at, desk, patch, channel)
+        == patched_level(cues, at - 1, desk, patch, channel))
   }
 }
 
