@@ -8,11 +8,13 @@ import ./core/command { Command }
 import ./core/meaning { level_in_show }
 import ./core/patch { Patch }
 import ./core/show { Channel, Cue, CueNumber, Desk }
-import ./core/transfer { Refusal, Scene, is_faithful, lights_above, reconstruct, shows, transfer }
+import ./core/transfer {
+  Refusal, Scene, ever_lit, is_faithful, lights_above, reconstruct, shows, transfer,
+}
 import ./text/line { BadLine }
 import ./text/patch_reader { read_patch }
 import ./text/reader { parse_decimal, read_cues }
-import ./text/writer { decimal_text, write_cues }
+import ./text/writer { decimal_text, write_cues, write_selection }
 
 // The cues from `first` to `last`, both included. With no `first` it begins at the start of the
 // show, and with no `last` it runs to the end.
@@ -98,6 +100,25 @@ export fn repatch(
   excerpt: Excerpt = Excerpt {},
 ) -> Text fails Problem {
   rewrite(text, read_patch_file(patch, source, target), source, target, excerpt)
+}
+
+// Returns the source channels that have no place and that the excerpt lights, as in `4,501-504`,
+// with no line end. It's empty if there are none. The patch may be empty, and sharing isn't
+// checked.
+export fn list_unplaced(
+  text: [u8],
+  patch: [u8],
+  source: Desk,
+  target: Desk,
+  excerpt: Excerpt = Excerpt {},
+) -> Text fails Problem {
+  wiring = read_patch_file(patch, source, target)
+  cues = read_file(text, source)
+  (start, end) = locate(cues, excerpt)
+
+  var list = ""
+  write_selection(edit list, wiring.unplaced_in(ever_lit(cues[..end], start, source)).settings())
+  list
 }
 
 // Reads a cue file of `desk`, and returns what each cue says and what it puts on stage.

@@ -4,7 +4,7 @@ import ./command { Command, settle }
 import ./levels { Levels }
 import ./meaning { ascends, if_lit, level_after, level_in_show, stated_level }
 import ./patch { Misfit, Patch }
-import ./show { Channel, Cue, CueNumber, Desk, Heading, Level, Setting, Storage }
+import ./show { Channel, Cue, CueNumber, Desk, Heading, Level, Overlap, Setting, Storage }
 
 // Why a cue can't be written for the target desk.
 pub data Refusal { cue: CueNumber, misfit: Misfit }
@@ -84,6 +84,37 @@ pub fn transfer(
   }
 
   written
+}
+
+// Returns the channels that any cue from `start` on lights, all at one level.
+pub fn ever_lit(cues: [Cue<Command>], start: Size, desk: Desk) -> Levels {
+  require start <= cues.size
+
+  if start == cues.size { return Levels.new() }
+
+  var opening = Levels.new()
+  for cue in cues[..=start] {
+    opening = play(opening, settle(cue.settings, desk.overlap), desk.storage)
+  }
+
+  // A channel that's dark in the first cue is only lit later by a cue that raises it.
+  opening.merge(raised_by(cues[start + 1..], desk.overlap), either_lit)
+}
+
+// It merges halves, since adding one cue at a time would take quadratic time on a long show that
+// lights few of its many channels at once.
+fn raised_by(cues: [Cue<Command>], overlap: Overlap) -> Levels {
+  decreases cues.size
+
+  if cues.is_empty() { return Levels.new() }
+  if cues.size == 1 { return settle(cues[0].settings, overlap) }
+
+  half = cues.size / 2
+  raised_by(cues[..half], overlap).merge(raised_by(cues[half..], overlap), either_lit)
+}
+
+fn either_lit(a: Level?, b: Level?) -> Level? {
+  if (a else 0) > 0 or (b else 0) > 0 { 100 } else { none }
 }
 
 // Returns the scene that follows `before`. In a scene, only the lit channels have a level.

@@ -1,7 +1,7 @@
 // A tour's show, repatched for the house.
 
 import ../core/show { Desk }
-import ../cues { Excerpt, repatch }
+import ../cues { Excerpt, list_unplaced, repatch }
 
 const tour = Desk { storage: :changes, overlap: :latest, channels: 600 }
 const house = Desk { storage: :scenes, overlap: :highest, channels: 24 }
@@ -92,4 +92,28 @@ test "a bad patch is refused before the show is read" {
 test "a bad show or excerpt is refused in the same words as with no patch" {
   expect refusal("1 > 2", text: "cue 1\n?") == "line 2, column 1: expected a channel number"
   expect refusal("1 > 2", Excerpt { first: 4 }) == "the show has no cue 4"
+}
+
+test "the unplaced channels are those that the cues asked for light" {
+  expect list_unplaced(tour_show, "", tour, house) == "501-504,600"
+  expect list_unplaced(tour_show, "", tour, house, Excerpt { last: 1 }) == "501-504"
+  expect list_unplaced(tour_show, "", tour, house, Excerpt { first: 2 }) == "501-504,600"
+  expect list_unplaced(tour_show, "", tour, house, Excerpt { first: 3 }) == ""
+  expect list_unplaced(tour_show, "501-504 > 4-7", tour, house) == "4,600"
+  expect list_unplaced("", "", tour, house) == ""
+}
+
+test "the unplaced channels are joined across levels and cues, and sharing isn't checked" {
+  text = "cue 1\n1, 24-25 @ 10\n26 @ 20\ncue 2\n27 @ 30\n28 @ 50\n28-29 @ 0"
+  expect list_unplaced(text, "1-2 > 9", tour, house) == "25-27"
+}
+
+test "asking for the unplaced channels refuses bad lines and excerpts" {
+  expect list_unplaced("?", "1 >", tour, house) fails :bad_patch_line(_)
+  expect list_unplaced("{tour_show}\n?", "", tour, house, Excerpt { last: 1 }) fails :bad_line(_)
+  expect list_unplaced(tour_show, "", tour, house, Excerpt { first: 4 }) fails :no_such_cue(_)
+  expect list_unplaced(tour_show, "", tour, house, Excerpt {
+    first: 3,
+    last: 2,
+  }) fails :backward_excerpt
 }

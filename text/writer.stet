@@ -63,7 +63,8 @@ fn write_heading(edit text: Text, heading: Heading) {
   text.push('\n')
 }
 
-fn write_selection(edit text: Text, settings: [Setting]) {
+// Writes the settings' channels, without their levels.
+pub fn write_selection(edit text: Text, settings: [Setting]) {
   for at, setting in settings {
     if at > 0 { text.push(',') }
     text.add("{setting.first}")
