@@ -3,7 +3,7 @@
 
 import random
 import ../core/show { Channel, CueNumber, Desk, Level, Overlap, Setting, Storage }
-import ../cues { Excerpt, convert, read_scenes }
+import ../cues { Excerpt, convert, list_unplaced, read_scenes, repatch }
 
 // With few lamps and levels, random lines often overlap and repeat.
 const lamp_count = 8
@@ -211,4 +211,181 @@ test "a show with large groups loses no lamp" {
   file = large_file(each(0..3), 512)
   expect_scenes(file, source)
   expect_round_trip(file, source, any_desk(512))
+}
+
+// A patch's line, with its lamps as they're listed. It's a cut if it has no targets.
+data PatchLine { sources: List<Int>, targets: List<Int> }
+
+// Returns the lamps from 1 to `count`, in runs whose order is shuffled.
+fn shuffled_runs(edit rng: random.Rng, count: Int) -> List<Int> {
+  var runs: List<List<Int>> = [[1]]
+  for lamp in 2..=count {
+    if rng.chance(0.4) { runs.push([]) }
+    runs[runs.size - 1].push(lamp)
+  }
+
+  rng.shuffle(edit runs)
+  runs.flat_map(run => run)
+}
+
+fn random_patch(edit rng: random.Rng, source: Desk, target: Desk) -> List<PatchLine> {
+  var lines = List<PatchLine>(), unnamed = shuffled_runs(edit rng, source.channels)
+  while not unnamed.is_empty() and rng.chance(0.85) {
+    sources = unnamed.split_off(max(unnamed.size - 1 - rng.below(4), 0))
+    count = match rng.below(5) {
+      0 => 0
+      1 => 1
+      else => if sources.size == 1 { 1 + rng.below(3) } else { sources.size }
+    }
+
+    lamps = shuffled_runs(edit rng, target.channels)
+    lines.push(PatchLine { sources, targets: List.filled_by(count, at => lamps[at % lamps.size]) })
+  }
+
+  lines
+}
+
+// Joins lamps that follow one another into ranges.
+fn selection_of(lamps: [Int]) -> Text {
+  var text = ""
+  for at, lamp in lamps {
+    if at == 0 or lamps[at - 1] != lamp - 1 {
+      text.add("{if at > 0 { "," } else { "" }}{lamp}")
+    } else if lamps.get(at + 1) != lamp + 1 {
+      text.add("-{lamp}")
+    }
+  }
+
+  text
+}
+
+fn patch_text(lines: [PatchLine]) -> Text {
+  var text = ""
+  for line in lines {
+    targets = if line.targets.is_empty() { "cut" } else { selection_of(line.targets) }
+    text.add("{selection_of(line.sources)} > {targets}\n")
+  }
+
+  text
+}
+
+// Returns where a source lamp goes, or none if it has no place.
+fn targets_of(lamp: Int, lines: [PatchLine], target: Desk) -> List<Int>? {
+  for line in lines {
+    at = line.sources.find(lamp) else continue
+    return if line.sources.size == line.targets.size { [line.targets[at]] } else { line.targets }
+  }
+
+  if lamp > target.channels or lines.any(line => line.targets.has(lamp)) { none } else { [lamp] }
+}
+
+fn unplaced_lamps(looks: [Look], lines: [PatchLine], source: Desk, target: Desk) -> List<Int> {
+  List.filled_by(source.channels, at => at + 1).filter(lamp => {
+    targets_of(lamp, lines, target) is none and looks.any(look => look.stage[lamp - 1] > 0)
+  })
+}
+
+type Outcome = played(List<(Int, List<Int>)>) | refused(Text)
+
+fn patch_by_hand(looks: [Look], lines: [PatchLine], source: Desk, target: Desk) -> Outcome {
+  var played = List<(Int, List<Int>)>()
+  for look in looks {
+    if unplaced_lamps([look], lines, source, target).first() is some(lamp) {
+      reason = if lamp > target.channels {
+        "the target desk lacks"
+      } else {
+        "has no place, since the patch gives its number to another channel"
+      }
+
+      return :refused("cue {look.number} lights channel {lamp}, which {reason}")
+    }
+
+    var given = List.filled(target.channels, List<Int>())
+    for at, level in look.stage {
+      for to in targets_of(at + 1, lines, target) else [] { given[to - 1].push_unique(level) }
+    }
+
+    if given.find_where(levels => levels.size > 1) is some(at) {
+      return :refused("cue {look.number} gives target channel {at + 1} two levels")
+    }
+
+    played.push((look.number, given.map(levels => levels.first() else 0)))
+  }
+
+  :played(played)
+}
+
+fn patch_by_library(
+  file: Str,
+  patch: Str,
+  source: Desk,
+  target: Desk,
+  excerpt: Excerpt,
+) -> Outcome {
+  written = repatch(file, patch, source, target, excerpt) catch problem {
+    return :refused(problem.message())
+  }
+
+  // It's written as a show that was made in the target's numbers would be.
+  expect convert(written, target, target) == written
+  :played(stages(written, target, 77))
+}
+
+// Checks a random patch and excerpt of a file, and then the same with its unplaced lamps cut.
+fn expect_repatch(file: Str, source: Desk, target: Desk, seed: Int) {
+  var rng = random.new(seed)
+  lines = random_patch(edit rng, source, target)
+  patch = patch_text(lines)
+
+  all_looks = perform(file, source, 0)
+  first = rng.below(all_looks.size)
+  last = first + rng.below(all_looks.size - first)
+  looks = all_looks[first..=last]
+  excerpt = Excerpt { first: CueNumber.units(1000 * first), last: CueNumber.units(1000 * last) }
+  expect patch_by_library(file, patch, source, target, excerpt)
+    == patch_by_hand(looks, lines, source, target)
+
+  unplaced = unplaced_lamps(looks, lines, source, target)
+  listed = list_unplaced(file, patch, source, target, excerpt)
+  expect listed == selection_of(unplaced)
+  if unplaced.is_empty() { return }
+
+  outcome = patch_by_library(file, "{patch}{listed} > cut", source, target, excerpt)
+  expect outcome
+    == patch_by_hand(looks, lines + [PatchLine { sources: unplaced, targets: [] }], source, target)
+  if outcome is :refused(reason) { expect reason.ends_with("two levels") }
+}
+
+test "a patch moves each level, or is refused, as it would be lamp by lamp" (
+  opening: List<Command>,
+  rest: List<List<Command>>,
+  seed: Int,
+) {
+  expect_repatch(file_of([opening] + rest), any_desk(), any_desk(each(5, 12)), seed)
+}
+
+test "a show with large groups is patched as it would be lamp by lamp" {
+  seed = each(0..3)
+  expect_repatch(large_file(seed, 512), any_desk(512), any_desk(400), seed)
+}
+
+test "a long show comes back from a patch that shuffles every channel" {
+  tour = Desk { storage: :changes, overlap: :latest, channels: 2048 }
+  house = Desk { storage: :scenes, overlap: :highest, channels: 2048 }
+  var rng = random.new(8), file = "", there = "", back = ""
+  for number in 0..800 {
+    file.add("cue {number}\n")
+    for _ in 0..10 {
+      file.add("{random_range(edit rng, 2048)} @ {rng.below(101)}\n")
+    }
+  }
+
+  var lamps = List.filled_by(2048, at => at + 1)
+  rng.shuffle(edit lamps)
+  for at, lamp in lamps {
+    there.add("{at + 1} > {lamp}\n")
+    back.add("{lamp} > {at + 1}\n")
+  }
+
+  expect repatch(repatch(file, there, tour, house), back, house, tour) == convert(file, tour, tour)
 }
