@@ -121,6 +121,12 @@ export fn list_unplaced(
   list
 }
 
+// Returns why a patch would be refused, if it would, for a caller that hasn't opened the show yet.
+export fn check_patch(patch: [u8], source: Desk, target: Desk) -> Problem? {
+  _ = read_patch_file(patch, source, target) catch problem { return problem }
+  none
+}
+
 // Reads a cue file of `desk`, and returns what each cue says and what it puts on stage.
 export fn read_scenes(text: [u8], desk: Desk) -> List<Scene> fails Problem {
   claim if read_cues(text, desk.channels) fails bad { fails :bad_line(found) and found == bad }

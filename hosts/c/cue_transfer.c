@@ -1,5 +1,5 @@
-// Converts a cue file from one desk to another, and prints the result. This program keeps the files
-// and the desks' profiles, and the library does the rest.
+// Converts a cue file from one desk to another, and prints the result, or else the channels that have
+// no place. This program keeps the files and the desks' profiles, and the library does the rest.
 #include <errno.h>
 #include <stdarg.h>
 #include <stdio.h>
@@ -10,7 +10,8 @@
 
 enum { REFUSED = 1, BAD_USAGE = 2 };
 
-static const char USAGE[] = "usage: cue-transfer PROFILES SOURCE TARGET FILE [FIRST_CUE [LAST_CUE]]";
+static const char USAGE[] =
+    "usage: cue-transfer [--patch FILE] [--unplaced] PROFILES SOURCE TARGET FILE [FIRST_CUE [LAST_CUE]]";
 static const char BLANKS[] = " \t";
 static const char BYTE_ORDER_MARK[] = "\xEF\xBB\xBF";
 
@@ -110,34 +111,73 @@ static cues_Decimal3OrNone cue_argument(const char *text) {
   return number;
 }
 
-int main(int argc, char **argv) {
-  if (argc < 5 || argc > 7) quit(BAD_USAGE, "%s", USAGE);
-  cues_Excerpt excerpt = {0};
-  if (argc > 5) excerpt.first = cue_argument(argv[5]);
-  if (argc > 6) excerpt.last = cue_argument(argv[6]);
+typedef struct {
+  const char *patch_path;  // NULL if there's no patch
+  bool lists_unplaced;
+} Options;
 
-  cues_Bytes profiles = read_file(argv[1]);
-  cues_Desk source = find_desk(argv[1], profiles, argv[2]);
-  cues_Desk target = find_desk(argv[1], profiles, argv[3]);
+// Returns the position of the first argument after the options.
+static int parse_options(int argc, char **argv, Options *options) {
+  int at = 1;
+  for (; at < argc && strncmp(argv[at], "--", 2) == 0; at++) {
+    if (strcmp(argv[at], "--patch") == 0 && !options->patch_path && at + 1 < argc) options->patch_path = argv[++at];
+    else if (strcmp(argv[at], "--unplaced") == 0 && !options->lists_unplaced) options->lists_unplaced = true;
+    else quit(BAD_USAGE, "%s", USAGE);
+  }
+  return at;
+}
+
+__attribute__((noreturn)) static void refuse(const char *path, const cues_Problem *problem) {
+  cues_Text message = cues_Problem_message(problem);
+  quit(REFUSED, "%s: %.*s", path, (int)message.size, message.data);
+}
+
+// Refuses a bad patch now, since the show may be missing, or a pipe that's slow to end. The caller
+// frees the result's data.
+static cues_Bytes read_patch(const char *path, const cues_Desk *source, const cues_Desk *target) {
+  cues_Bytes patch = read_file(path);
+  cues_ProblemOrNone problem;
+  if (cues_try_check_patch(NULL, patch, source, target, &problem) != cues_RETURNED)
+    quit(REFUSED, "%s: %s", path, cues_stopped());
+  if (problem.is_some) refuse(path, &problem.value);
+  return patch;
+}
+
+int main(int argc, char **argv) {
+  Options options = {0};
+  int first = parse_options(argc, argv, &options);
+  char **arguments = argv + first;
+  int count = argc - first;
+  if (count < 4 || count > 6) quit(BAD_USAGE, "%s", USAGE);
+  cues_Excerpt excerpt = {0};
+  if (count > 4) excerpt.first = cue_argument(arguments[4]);
+  if (count > 5) excerpt.last = cue_argument(arguments[5]);
+
+  cues_Bytes profiles = read_file(arguments[0]);
+  cues_Desk source = find_desk(arguments[0], profiles, arguments[1]);
+  cues_Desk target = find_desk(arguments[0], profiles, arguments[2]);
   free((void *)profiles.data);
 
-  const char *path = argv[4];
+  cues_Bytes patch = {0};
+  if (options.patch_path) patch = read_patch(options.patch_path, &source, &target);
+
+  const char *path = arguments[3];
   cues_Bytes text = read_file(path);
 
-  // Plain cues_convert would abort the process if memory ran out.
+  // The plain calls would abort the process if memory ran out.
   cues_TextOrProblem result;
-  if (cues_try_convert(NULL, text, &source, &target, &excerpt, &result) != cues_RETURNED)
-    quit(REFUSED, "%s: %s", path, cues_stopped());
+  cues_TryStatus status = options.lists_unplaced
+                              ? cues_try_list_unplaced(NULL, text, patch, &source, &target, &excerpt, &result)
+                              : cues_try_repatch(NULL, text, patch, &source, &target, &excerpt, &result);
+  if (status != cues_RETURNED) quit(REFUSED, "%s: %s", path, cues_stopped());
   free((void *)text.data);
+  free((void *)patch.data);
+  if (result.kind == cues_TextOrProblem_failed) refuse(path, &result.failed);
 
-  if (result.kind == cues_TextOrProblem_failed) {
-    cues_Text message = cues_Problem_message(&result.failed);
-    fprintf(stderr, "%s: %.*s\n", path, (int)message.size, message.data);
-    cues_drop_Text(&message);
-    return REFUSED;
+  if (result.ok.size > 0) {
+    fwrite(result.ok.data, 1, result.ok.size, stdout);
+    if (options.lists_unplaced) putchar('\n');
   }
-
-  if (result.ok.size > 0) fwrite(result.ok.data, 1, result.ok.size, stdout);
   if (fflush(stdout) != 0 || ferror(stdout)) quit(REFUSED, "can't write the cues: %s", strerror(errno));
   cues_drop_Text(&result.ok);
   return 0;

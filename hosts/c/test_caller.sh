@@ -6,7 +6,8 @@ work=$(mktemp -d)
 trap 'rm -r "$work"' EXIT
 
 # Expects the conversion to print what's on standard input. It has to do the same when either file
-# is a pipe, which can be read only once, has no size, and arrives in pieces.
+# is a pipe, which can be read only once, has no size, and arrives in pieces, and with an
+# empty patch.
 prints() {
   profiles=$1 source=$2 target=$3 show=$4
   shift 4
@@ -17,6 +18,14 @@ prints() {
   diff "$work/wanted" "$work/out"
   cat "$show" | "$program" "$profiles" "$source" "$target" /dev/stdin "$@" >"$work/out"
   diff "$work/wanted" "$work/out"
+  "$program" --patch /dev/null "$profiles" "$source" "$target" "$show" "$@" >"$work/out"
+  diff "$work/wanted" "$work/out"
+}
+
+# Expects the program to print what's on standard input, whatever its arguments are.
+answers() {
+  "$program" "$@" >"$work/out" </dev/null
+  diff - "$work/out"
 }
 
 # Expects an exit status and a message, and no cues.
@@ -79,7 +88,7 @@ awk 'BEGIN { for (n = 1; n <= 70000; n++) printf "cue %d\n1-70000 @ out\n%d @ fu
 awk 'BEGIN { for (n = 1; n <= 70000; n++) printf "cue %d\n  %d @ 100\n", n, n }' |
   prints "$work/desks" big big2 "$work/show"
 
-usage="usage: cue-transfer PROFILES SOURCE TARGET FILE [FIRST_CUE [LAST_CUE]]"
+usage="usage: cue-transfer [--patch FILE] [--unplaced] PROFILES SOURCE TARGET FILE [FIRST_CUE [LAST_CUE]]"
 refuses 2 "$usage" $desks
 refuses 2 "$usage" $desks touring house $tour 1 2.5 3
 refuses 2 "two isn't a cue number" $desks touring house $tour two
@@ -124,6 +133,56 @@ for at in $(seq 0 "$(wc -c <$desks)"); do
   { dd if=$desks bs=1 count="$at"; printf '\0'; dd if=$desks bs=1 skip="$at"; } >"$work/desks" 2>/dev/null
   refuses 1 "$work/desks: expected plain text, with no zero bytes" "$work/desks" touring house $tour
 done
+
+# README.md's repatch, from start to end.
+wide=demo/wide.cues
+patch=demo/house.patch
+refuses 1 "$wide: cue 1 lights channel 501, which the target desk lacks" $desks arena house $wide
+echo 501-504,600 | answers --unplaced $desks arena house $wide
+answers --unplaced --patch $patch $desks arena house $wide </dev/null
+answers --patch $patch $desks arena house $wide <<END
+cue 1 fade 3 "Dawn"
+  1-4 @ 80
+  11-14 @ 30
+cue 2
+  20,22 @ 100
+  1,3-4 @ 80
+  11-14 @ 30
+cue 3
+  1,3-4 @ 80
+END
+
+# The options go with an excerpt, and in either order. A patch may be a pipe.
+answers --unplaced $desks arena house $wide 3 </dev/null
+printf 'cue 3\n  1,3-4 @ 80\n' | answers --patch $patch $desks arena house $wide 3 3
+echo '501-504 > 4-7' >"$work/patch"
+echo 4,600 | answers --patch "$work/patch" --unplaced $desks arena house $wide
+echo 4 | answers --unplaced --patch "$work/patch" $desks arena house $wide 1 1
+[ "$(cat "$work/patch" | "$program" --patch /dev/stdin --unplaced $desks arena house $wide)" = 4,600 ]
+
+refuses 1 "$wide: cue 1 lights channel 4, which has no place, since the patch gives its number to another channel" \
+  --patch "$work/patch" $desks arena house $wide
+printf '1-4 > 9\n501-504, 600 > cut\n' >"$work/patch"
+refuses 1 "$wide: cue 2 gives target channel 9 two levels" --patch "$work/patch" $desks arena house $wide
+
+printf '1 > 2\n3 > 25\n' >"$work/patch"
+for option in "" --unplaced; do
+  # A bad patch is refused first, even if the show is bad or missing.
+  for show in $wide $desks "$work/none"; do
+    refuses 1 "$work/patch: patch line 2, column 5: the target desk has no such channel" \
+      $option --patch "$work/patch" $desks arena house "$show"
+  done
+  refuses 1 "$work/none: No such file or directory" $option --patch "$work/none" $desks arena house $wide
+  refuses 1 "$desks: line 2, column 1: levels have to come after a cue line" $option --patch $patch $desks arena house $desks
+  refuses 1 "$wide: the show has no cue 4" $option --patch $patch $desks arena house $wide 4
+done
+
+for options in --help -- --patch=$patch "--unplaced --unplaced" "--patch $patch --unplaced --patch $patch"; do
+  refuses 2 "$usage" $options $desks arena house $wide
+done
+refuses 2 "$usage" --patch
+refuses 2 "$usage" --patch $desks arena house $wide
+refuses 2 "--unplaced isn't a cue number" $desks arena house $wide --unplaced
 
 # A full disk mustn't pass for a finished file.
 if [ -w /dev/full ]; then

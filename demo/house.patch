@@ -1,0 +1,2 @@
+501-504 > 11-14
+600 > 20, 22
