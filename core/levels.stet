@@ -1,7 +1,7 @@
 // Gives each channel a level or none. Only the channels where that changes are stored, so a wide
 // range costs no more than a single lamp.
 
-import ./meaning { ascends, stated_level }
+import ./meaning { ascends, gives, stated_level }
 import ./show { Channel, Level, Overlap, Setting }
 
 const last_channel: Channel = u32.max_value()
@@ -35,9 +35,22 @@ pub fn Levels.of(setting: Setting) -> Levels {
 // Returns none unless the settings ascend.
 pub fn Levels.of_ascending(settings: [Setting]) -> Levels? {
   claim if settings.size <= 1 { result is not none }
+  claim if result is some(levels) {
+    every channel: Channel, level: Level {
+      (levels.get(channel) == level) == gives(settings, channel, level)
+    }
+  }
 
   var steps = List<Step>(), next = 1
-  for setting in settings {
+  for at, setting in settings {
+    invariant is_in_order(steps)
+    invariant every step in steps { step.from < next }
+    invariant every done in settings[..at] { done.last < next }
+    invariant every channel: Channel, level: Level {
+      (channel < next and level_in(steps, channel) == level)
+        == gives(settings[..at], channel, level)
+    }
+
     if setting.first < next { return none }
     if setting.first > next { steps.push(Step { from: Channel(next), level: none }) }
     steps.push(Step { from: setting.first, level: setting.level })
@@ -106,6 +119,11 @@ pub fn Levels.settings(self) -> List<Setting> {
 
 // Returns a run of channels that begins at `first` and is all at one level, with none taken as 0.
 pub fn Levels.run_from(self, first: Channel) -> Setting {
+  claim result.first == first
+  claim every channel: Channel {
+    if first <= channel <= result.last { (@get(channel) else 0) == result.level }
+  }
+
   next = @steps.partition_point(step => step.from <= first)
   Setting {
     first,
@@ -120,8 +138,8 @@ pub fn Levels.first(self) -> Channel? { @first_above(0) }
 // Returns the first channel above `limit` that has a level.
 pub fn Levels.first_above(self, limit: u32) -> Channel? {
   claim if result is some(channel) { channel > limit and @get(channel) is not none }
-  claim if result is none {
-    every channel: Channel { channel <= limit or @get(channel) is none }
+  claim every channel: Channel {
+    if channel > limit and @get(channel) is not none { result is some(first) and first <= channel }
   }
 
   for at, step in @steps {

@@ -3,7 +3,8 @@
 
 import ./command { Range }
 import ./levels { Levels }
-import ./show { Channel, Setting }
+import ./meaning { gives }
+import ./show { Channel, Level, Setting }
 
 // One source goes to every target, every source goes to one target, or they pair off in order.
 pub data Link { sources: Range, targets: Range }
@@ -19,13 +20,45 @@ pub spec fn Link.joins(self, from: Channel, to: Channel) -> Bool {
       or from - @sources.first == to - @targets.first)
 }
 
+// One of its sources, no higher than `limit`, goes to `to` and is at `level`.
+pub spec fn Link.brings(self, scene: Levels, limit: Int, to: Channel, level: Level) -> Bool {
+  any from: Channel {
+    from <= limit and @joins(from, to) and (scene.get(from) else 0) == level
+  }
+}
+
+// A source that goes to `to`, which is `first` or later if any is.
+pub spec fn Link.source_for(self, to: Channel, first: Channel) -> Channel {
+  if @targets.first == @targets.last { return first }
+  Channel(max(min(Int(@sources.first) + to - @targets.first, @sources.last), 1))
+}
+
 // Adds what the link gives its targets in a scene. A dark source gives them 0.
 pub fn Link.carry(self, scene: Levels, edit sent: List<Setting>) {
+  claim every to: Channel, level: Level {
+    gives(sent, to, level)
+      == (gives(old sent, to, level) or @brings(scene, @sources.last, to, level))
+  }
+
   var from = @sources.first
   loop {
+    invariant @sources.has(from)
+    invariant every to: Channel, level: Level {
+      gives(sent, to, level) == (gives(old sent, to, level) or @brings(scene, from - 1, to, level))
+    }
+
     run = scene.run_from(from)
     last = min(run.last, @sources.last)
     targets = @targets_of(Range { first: from, last })
+    prove every to: Channel {
+      if targets.has(to) {
+        from <= @source_for(to, from) <= last
+          and @joins(@source_for(to, from), to)
+          and (scene.get(@source_for(to, from)) else 0) == run.level
+          and @brings(scene, last, to, run.level)
+      }
+    }
+
     sent.push(Setting { first: targets.first, last: targets.last, level: run.level })
     if last == @sources.last { return }
     from = last + 1

@@ -26,6 +26,11 @@ pub spec fn stated_level(settings: [any Assignment], overlap: Overlap, channel: 
   }
 }
 
+// One of the settings gives the channel this level, whatever the others give it.
+pub spec fn gives(settings: [Setting], channel: Channel, level: Level) -> Bool {
+  any setting in settings { setting.covers(channel) and setting.level == level }
+}
+
 // The settings go up the channels, so none is named twice.
 pub spec fn ascends(settings: [Setting]) -> Bool {
   every i in 0..settings.size {

@@ -3,6 +3,7 @@
 import ./command { Group, Range }
 import ./levels { Levels }
 import ./link { Link }
+import ./meaning { gives, if_lit }
 import ./overlay { overlay }
 import ./show { Channel, Level, Setting }
 
@@ -16,12 +17,22 @@ pub type Patch {
   // Those with no place have one here.
   unplaced: Levels,
 }
+  claim every link in @links { link.targets.last <= @channels }
+  claim every from: Channel {
+    (@kept.get(from) is not none) == (not @names(from) and @is_free(from))
+  }
+  claim every from: Channel { (@unplaced.get(from) is not none) == @has_no_place(from) }
 
 // Why a scene can't be patched: a lit source channel has no place, or a target would get two
 // levels.
 pub type Misfit = no_place(Channel) | two_levels(Channel)
 
 pub fn Patch.new(take links: List<Link>, take cuts: List<Range>, channels: Channel) -> Patch {
+  proved require every link in links { link.targets.last <= channels }
+  claim is_permutation(result.links, old links)
+    and result.cuts == cuts
+    and result.channels == channels
+
   // The order is only for the speed of `overlay`.
   links.sort_by_int(link => link.targets.first)
 
@@ -39,6 +50,25 @@ pub fn Patch.new(take links: List<Link>, take cuts: List<Range>, channels: Chann
 
 // Returns the scene in the target's numbers. In both, only the lit channels have a level.
 pub fn Patch.place(self, scene: Levels) -> Levels fails Misfit {
+  proved require every from: Channel { scene.get(from) != 0 }
+  claim if succeeds {
+    every to: Channel {
+      result.get(to) == if @source_of(to) is some(from) { scene.get(from) } else { none }
+    }
+  }
+
+  claim if fails :no_place(lowest) { @loses(scene, lowest) }
+  claim if fails :two_levels(lowest) { @mixes(scene, lowest) }
+  claim every from: Channel {
+    if @loses(scene, from) { fails :no_place(lowest) and lowest <= from }
+  }
+
+  claim every to: Channel {
+    if @mixes(scene, to) {
+      fails misfit and (if misfit is :two_levels(lowest) { lowest <= to })
+    }
+  }
+
   // Most conversions have no patch, and shouldn't pay for the merges below.
   if @links.is_empty() and @cuts.is_empty() {
     if scene.first_above(@channels) is some(channel) { fail :no_place(channel) }
@@ -48,9 +78,43 @@ pub fn Patch.place(self, scene: Levels) -> Levels fails Misfit {
   if @unplaced_in(scene).first() is some(channel) { fail :no_place(channel) }
 
   var sent = List<Setting>()
-  for link in @links { link.carry(scene, edit sent) }
+  for at, link in @links {
+    invariant every to: Channel, level: Level {
+      gives(sent, to, level)
+        == any done in @links[..at] { done.brings(scene, done.sources.last, to, level) }
+    }
+
+    link.carry(scene, edit sent)
+  }
+
+  prove every from: Channel, to: Channel {
+    if @sends(from, to) and not @is_free(to) { gives(sent, to, scene.get(from) else 0) }
+  }
+
+  prove every to: Channel, level: Level {
+    if gives(sent, to, level) {
+      not @is_free(to)
+        and any from: Channel { @sends(from, to) and (scene.get(from) else 0) == level }
+    }
+  }
+
   moved = overlay(sent)
   if moved.clash is some(channel) { fail :two_levels(channel) }
+
+  prove every from: Channel, to: Channel {
+    if @sends(from, to) and not @is_free(to) { moved.levels.get(to) == (scene.get(from) else 0) }
+  }
+
+  prove every to: Channel {
+    if @is_free(to) { moved.levels.get(to) is none }
+  }
+
+  prove every from: Channel, to: Channel {
+    if @sends(from, to) and @is_free(to) { from == to }
+  }
+
+  prove every to: Channel { not @mixes(scene, to) }
+
   scene
     .merge(@kept, if_inside)
     .merge(moved.levels, (kept, level) => if level == 0 { none } else { level else kept })
@@ -92,6 +156,18 @@ pub spec fn Patch.has_no_place(self, from: Channel) -> Bool {
 pub spec fn Patch.sends(self, from: Channel, to: Channel) -> Bool {
   (any link in @links { link.joins(from, to) })
     or (from == to and not @names(from) and @is_free(to))
+}
+
+// The scene lights `from`, which has no place.
+pub spec fn Patch.loses(self, scene: Levels, from: Channel) -> Bool {
+  @has_no_place(from) and scene.get(from) is not none
+}
+
+// Sources that share `to` differ in the scene.
+pub spec fn Patch.mixes(self, scene: Levels, to: Channel) -> Bool {
+  any from: Channel, other: Channel {
+    @sends(from, to) and @sends(other, to) and scene.get(from) != scene.get(other)
+  }
 }
 
 // One of the source channels that go to `to`, or none if nothing does.

@@ -70,7 +70,24 @@ pub fn transfer(
 
     scene = play(before, settle(cue.settings, source.overlap), source.storage)
     if at >= start {
-      placed = patch.place(scene) catch misfit { fail Refusal { cue: cue.heading.number, misfit } }
+      prove every from: Channel {
+        patch.loses(scene, from) == is_lost(cues, at, source, patch, from)
+      }
+
+      prove every to: Channel {
+        patch.mixes(scene, to) == has_two_levels(cues, at, source, patch, to)
+      }
+
+      placed = patch.place(scene) catch misfit {
+        prove is_lowest(misfit, cues, at, source, patch)
+        prove not can_patch(cues, at, source, patch)
+
+        fail Refusal { cue: cue.heading.number, misfit }
+      }
+
+      prove can_patch(cues, at, source, patch)
+      prove holds_patched(placed, cues, at, source, patch)
+
       settings = match target.storage {
         :scenes => placed.settings()
         :changes => if at == start { in_full(placed, target) } else { changes(shown, placed) }
@@ -89,15 +106,32 @@ pub fn transfer(
 // Returns the channels that any cue from `start` on lights, all at one level.
 pub fn ever_lit(cues: [Cue<Command>], start: Size, desk: Desk) -> Levels {
   require start <= cues.size
+  claim every channel: Channel {
+    result.get(channel)
+      == if any at in start..cues.size { level_in_show(cues, at, desk, channel) > 0 } {
+        100
+      } else {
+        none
+      }
+  }
 
   if start == cues.size { return Levels.new() }
 
   var opening = Levels.new()
-  for cue in cues[..=start] {
+  for at, cue in cues[..=start] {
+    invariant holds(opening, cues, at - 1, desk)
+
     opening = play(opening, settle(cue.settings, desk.overlap), desk.storage)
   }
 
-  // A channel that's dark in the first cue is only lit later by a cue that raises it.
+  prove every channel: Channel {
+    (any at in start..cues.size { level_in_show(cues, at, desk, channel) > 0 })
+      == (level_in_show(cues, start, desk, channel) > 0
+        or raises(cues[start + 1..], desk.overlap, channel))
+  } by {
+    lit_later_if_raised(cues, start, cues.size, desk, channel)
+  }
+
   opening.merge(raised_by(cues[start + 1..], desk.overlap), either_lit)
 }
 
@@ -105,6 +139,9 @@ pub fn ever_lit(cues: [Cue<Command>], start: Size, desk: Desk) -> Levels {
 // lights few of its many channels at once.
 fn raised_by(cues: [Cue<Command>], overlap: Overlap) -> Levels {
   decreases cues.size
+  claim every channel: Channel {
+    ((result.get(channel) else 0) > 0) == raises(cues, overlap, channel)
+  }
 
   if cues.is_empty() { return Levels.new() }
   if cues.size == 1 { return settle(cues[0].settings, overlap) }
@@ -206,9 +243,10 @@ pub spec fn has_two_levels(
   patch: Patch,
   to: Channel,
 ) -> Bool {
-  any from: Channel {
+  any from: Channel, other: Channel {
     patch.sends(from, to)
-      and level_in_show(cues, at, desk, from) != patched_level(cues, at, desk, patch, to)
+      and patch.sends(other, to)
+      and level_in_show(cues, at, desk, from) != level_in_show(cues, at, desk, other)
   }
 }
 
@@ -245,6 +283,28 @@ spec fn is_lowest(misfit: Misfit, cues: [Cue<Command>], at: Int, desk: Desk, pat
       })
       and every from: Channel { not is_lost(cues, at, desk, patch, from) }
   }
+}
+
+// One of the cues gives the channel a level above zero.
+spec fn raises(cues: [Cue<Command>], overlap: Overlap, channel: Channel) -> Bool {
+  any cue in cues { (stated_level(cue.settings, overlap, channel) else 0) > 0 }
+}
+
+// A channel that's dark in the cue at `start` is only lit later by a cue that raises it.
+proof fn lit_later_if_raised(
+  cues: [Cue<Command>],
+  start: Size,
+  end: Size,
+  desk: Desk,
+  channel: Channel,
+) {
+  require start < end <= cues.size
+  decreases end
+  claim (any at in start..end { level_in_show(cues, at, desk, channel) > 0 })
+    == (level_in_show(cues, start, desk, channel) > 0
+      or raises(cues[start + 1..end], desk.overlap, channel))
+
+  if end > start + 1 { lit_later_if_raised(cues, start, end - 1, desk, channel) }
 }
 
 // `scene` is what the cue at position `at` puts on stage.

@@ -13,11 +13,15 @@ type Named = SortedMap<Channel, Channel>
 
 // Reads a patch between two desks, whose last channels are `last_source` and `last_target`.
 pub fn read_patch(text: [u8], last_source: Channel, last_target: Channel) -> Patch {
+  claim if succeeds { result.channels == last_target }
+
   var links = List<Link>()
   var cuts = List<Range>()
   var named: Named = SortedMap.new()
   var lines = split_lines(text)
   for edit line in lines {
+    invariant every link in links { link.targets.last <= last_target }
+
     if line.is_at_end() { continue }
 
     sources = read_sources(edit line, edit named, last_source)
@@ -54,9 +58,15 @@ fn overlaps(named: Named, range: Range) -> Bool {
 
 // Reads the rest of a line as the targets of `sources`.
 fn read_links(edit line: Line, sources: [Range], channels: Channel) -> List<Link> {
+  claim if succeeds {
+    every link in result { link.targets.last <= channels }
+  }
+
   uneven = line.error_ahead(:uneven_sides)
   var targets = List<Range>()
   loop {
+    invariant every range in targets { range.last <= channels }
+
     targets.push(read_range(edit line, channels, :no_such_target))
     if not line.skip_sign(',') { break }
   }
