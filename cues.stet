@@ -5,16 +5,17 @@
 must only panic explicitly
 
 import ./core/command { Command }
-import ./core/meaning { level_in_show }
+import ./core/meaning { level_in_show, stated_level }
 import ./core/patch { Patch }
 import ./core/show { Channel, Cue, CueNumber, Desk }
 import ./core/transfer {
-  Refusal, Scene, ever_lit, is_faithful, lights_above, reconstruct, shows, transfer,
+  Refusal, Scene, can_patch, ever_lit, is_earliest, is_faithful, is_lost,
+  later_cues_keep_the_earliest, lights_above, patched_level, reconstruct, shows, transfer,
 }
 import ./text/line { BadLine }
 import ./text/patch_reader { read_patch }
 import ./text/reader { parse_decimal, read_cues }
-import ./text/writer { decimal_text, write_cues, write_selection }
+import ./text/writer { decimal_text, selection_text, write_cues }
 
 // The cues from `first` to `last`, both included. With no `first` it begins at the start of the
 // show, and with no `last` it runs to the end.
@@ -63,6 +64,14 @@ export fn convert(text: [u8], source: Desk, target: Desk, excerpt: Excerpt = Exc
       and result == output
       and excerpt.spans(show, excerpt.start_in(show), rewritten.size)
       and is_faithful(rewritten, show, excerpt.start_in(show), source, target, no_patch(target))
+      and every at, cue in show {
+        every channel: Channel {
+          if excerpt.has(cue.heading.number) {
+            patched_level(show, at, source, no_patch(target), channel)
+              == level_in_show(show, at, source, channel)
+          }
+        }
+      }
   }
 
   // A file that can be read is refused only for a bad excerpt, or a lit channel that would be lost.
@@ -99,6 +108,46 @@ export fn repatch(
   target: Desk,
   excerpt: Excerpt = Excerpt {},
 ) -> Text fails Problem {
+  claim if read_patch(patch, source.channels, target.channels) fails bad {
+    fails :bad_patch_line(found) and found == bad
+  }
+
+  claim if read_patch(patch, source.channels, target.channels) returns _
+      and read_cues(text, source.channels) fails bad {
+    fails :bad_line(found) and found == bad
+  }
+
+  // The result is the text of just the cues that were asked for, with every level on its targets.
+  claim if succeeds
+      and read_patch(patch, source.channels, target.channels) returns wiring
+      and read_cues(text, source.channels) returns show {
+    last write_cues(rewritten) returned output
+      and result == output
+      and excerpt.spans(show, excerpt.start_in(show), rewritten.size)
+      and is_faithful(rewritten, show, excerpt.start_in(show), source, target, wiring)
+  }
+
+  // Files that can be read are refused only for a bad excerpt, or a cue that can't be patched.
+  claim if read_patch(patch, source.channels, target.channels) returns wiring
+      and read_cues(text, source.channels) returns show {
+    succeeds
+      == (excerpt.is_in(show) and every at, cue in show {
+        if excerpt.has(cue.heading.number) { can_patch(show, at, source, wiring) }
+      })
+  }
+
+  // The reason that's given is true, and is the first one.
+  claim if read_patch(patch, source.channels, target.channels) returns wiring
+      and read_cues(text, source.channels) returns show
+      and fails problem {
+    if problem.refusal(target) is some(refusal) {
+      excerpt.has(refusal.cue)
+        and is_earliest(refusal, show, excerpt.start_in(show), source, wiring)
+    } else {
+      excerpt.is_refused_for(problem, show)
+    }
+  }
+
   rewrite(text, read_patch_file(patch, source, target), source, target, excerpt)
 }
 
@@ -112,13 +161,36 @@ export fn list_unplaced(
   target: Desk,
   excerpt: Excerpt = Excerpt {},
 ) -> Text fails Problem {
-  wiring = read_patch_file(patch, source, target)
+  claim if read_patch(patch, source.channels, target.channels) fails bad {
+    fails :bad_patch_line(found) and found == bad
+  }
+
+  claim if read_patch(patch, source.channels, target.channels) returns _
+      and read_cues(text, source.channels) fails bad {
+    fails :bad_line(found) and found == bad
+  }
+
+  // Files that can be read are refused only for a bad excerpt.
+  claim if read_patch(patch, source.channels, target.channels) returns _
+      and read_cues(text, source.channels) returns show {
+    succeeds == excerpt.is_in(show) and if fails problem { excerpt.is_refused_for(problem, show) }
+  }
+
+  // It lists just the channels that a cue which was asked for would lose.
+  claim if succeeds
+      and read_patch(patch, source.channels, target.channels) returns wiring
+      and read_cues(text, source.channels) returns show {
+    last selection_text(listed) returned output and result == output and every channel: Channel {
+      (stated_level(listed, source.overlap, channel) is not none) == any at, cue in show {
+        excerpt.has(cue.heading.number) and is_lost(show, at, source, wiring, channel)
+      }
+    }
+  }
+
+  plan = read_patch_file(patch, source, target)
   cues = read_file(text, source)
   (start, end) = locate(cues, excerpt)
-
-  var list = ""
-  write_selection(edit list, wiring.unplaced_in(ever_lit(cues[..end], start, source)).settings())
-  list
+  selection_text(plan.unplaced_in(ever_lit(cues[..end], start, source)).settings())
 }
 
 // Returns why a patch would be refused, if it would, for a caller that hasn't opened the show yet.
@@ -148,6 +220,11 @@ fn rewrite(text: [u8], patch: Patch, source: Desk, target: Desk, excerpt: Excerp
   cues = read_file(text, source)
   (start, end) = locate(cues, excerpt)
   written = transfer(cues[..end], start, source, target, patch) catch refusal {
+    prove start == excerpt.start_in(cues) and excerpt.has(refusal.cue)
+    prove is_earliest(refusal, cues, start, source, patch) by {
+      later_cues_keep_the_earliest(refusal, cues, start, end, source, patch)
+    }
+
     fail problem_of(refusal, target)
   }
 
@@ -200,6 +277,31 @@ fn locate(cues: [Cue<Command>], excerpt: Excerpt) -> (Size, Size) {
 // The number has to be in the show, since taking the nearest cue would hide a typing mistake.
 fn position_of(cues: [Cue<Command>], number: CueNumber) -> Size {
   cues.find_where(cue => cue.heading.number == number) else fail Problem.no_such_cue(number)
+}
+
+// What a problem says of a cue, if it's about one. It may only say that the target desk lacks a
+// channel if it does.
+spec fn Problem.refusal(self, target: Desk) -> Refusal? {
+  match self {
+    :missing_channel(lit) if lit.channel > target.channels => Refusal {
+      cue: lit.cue,
+      misfit: :no_place(lit.channel),
+    }
+    :displaced_channel(lit) if lit.channel <= target.channels => Refusal {
+      cue: lit.cue,
+      misfit: :no_place(lit.channel),
+    }
+    :two_levels(shared) => Refusal { cue: shared.cue, misfit: :two_levels(shared.channel) }
+    else => none
+  }
+}
+
+spec fn Excerpt.is_refused_for(self, problem: Problem, cues: [Cue<Command>]) -> Bool {
+  match problem {
+    :no_such_cue(number) => (@first == number or @last == number) and not has_cue(cues, number)
+    :backward_excerpt => @is_backward()
+    else => false
+  }
 }
 
 spec fn has_cue(cues: [Cue<Command>], number: CueNumber) -> Bool {

@@ -1,9 +1,11 @@
-// Checks core/meaning.stet's definitions against what an operator expects, since the other claims
-// would share any mistake in them.
+// Checks the definitions in core/ against what an operator expects, since the other claims would
+// share any mistake in them.
 
 import ./core/command { Command }
-import ./core/meaning { level_after, stated_level }
-import ./core/show { Channel, Cue, Desk, Overlap }
+import ./core/meaning { level_after, level_in_show, stated_level }
+import ./core/patch { Patch }
+import ./core/show { Channel, Cue, Desk, Level, Overlap }
+import ./core/transfer { can_patch, is_faithful, is_lost }
 
 pub proof fn highest_is_never_beaten(settings: [Command], channel: Channel) {
   claim every setting in settings {
@@ -36,4 +38,65 @@ pub proof fn no_lamp_lights_by_itself(cues: [Cue<Command>], desk: Desk, channel:
   if cues.last() is some(last) {
     no_lamp_lights_by_itself(cues[..cues.size - 1], desk, channel)
   }
+}
+
+// In a written cue, each source channel's level is on every target that it goes to, and no other
+// target is lit, whatever was on stage.
+pub proof fn levels_reach_just_their_targets(
+  written: [Cue],
+  cues: [Cue<Command>],
+  start: Size,
+  source: Desk,
+  target: Desk,
+  patch: Patch,
+  at: Size,
+  to: Channel,
+  opening: Level,
+) {
+  require is_faithful(written, cues, start, source, target, patch) and at < written.size
+  require can_patch(cues, start + at, source, patch) and to <= target.channels
+
+  spec level = level_after(written[..at + 1], target, to, opening)
+  claim every from: Channel {
+    if patch.sends(from, to) { level == level_in_show(cues, start + at, source, from) }
+  }
+
+  claim level == 0 or any from: Channel { patch.sends(from, to) }
+}
+
+// A lit channel goes to a channel that the target desk has, unless the patch cuts it.
+pub proof fn only_a_cut_loses_a_lamp(
+  cues: [Cue<Command>],
+  at: Size,
+  desk: Desk,
+  patch: Patch,
+  from: Channel,
+) {
+  require can_patch(cues, at, desk, patch) and level_in_show(cues, at, desk, from) > 0
+  claim patch.leaves_out(from) or any to: Channel { to <= patch.channels and patch.sends(from, to) }
+
+  prove not is_lost(cues, at, desk, patch, from)
+
+  if patch.links.first_where(link => link.sources.has(from)) is some(link) {
+    paired = Channel(min(Int(link.targets.first) + from - link.sources.first, link.targets.last))
+    prove link.joins(from, paired) and patch.sends(from, paired)
+  } else {
+    prove patch.leaves_out(from) or patch.sends(from, from)
+  }
+}
+
+// A cut gives its channels a place, and takes no other channel's away. So cutting just the unplaced
+// channels that are lit leaves none.
+pub proof fn a_cut_unplaces_no_other(
+  cues: [Cue<Command>],
+  at: Size,
+  desk: Desk,
+  patch: Patch,
+  with_cuts: Patch,
+  from: Channel,
+) {
+  require is_permutation(with_cuts.links, patch.links) and with_cuts.channels == patch.channels
+  require if patch.leaves_out(from) { with_cuts.leaves_out(from) }
+  claim is_lost(cues, at, desk, with_cuts, from)
+    == (is_lost(cues, at, desk, patch, from) and not with_cuts.leaves_out(from))
 }

@@ -261,14 +261,49 @@ pub spec fn can_patch(cues: [Cue<Command>], at: Int, desk: Desk, patch: Patch) -
 pub spec fn is_earliest(
   refusal: Refusal,
   cues: [Cue<Command>],
-  start: Size,
+  start: Int,
   desk: Desk,
   patch: Patch,
 ) -> Bool {
-  any at in start..cues.size {
+  0 <= start and any at in start..cues.size {
     refusal.cue == cues[at].heading.number
       and (every earlier in start..at { can_patch(cues, earlier, desk, patch) })
       and is_lowest(refusal.misfit, cues, at, desk, patch)
+  }
+}
+
+pub proof fn later_cues_keep_the_earliest(
+  refusal: Refusal,
+  cues: [Cue<Command>],
+  start: Size,
+  end: Size,
+  desk: Desk,
+  patch: Patch,
+) {
+  require end <= cues.size and is_earliest(refusal, cues[..end], start, desk, patch)
+  claim is_earliest(refusal, cues, start, desk, patch)
+
+  prove every at in 0..end {
+    every channel: Channel {
+      level_in_show(cues[..end], at, desk, channel) == level_in_show(cues, at, desk, channel)
+    }
+  }
+
+  prove every at in 0..end {
+    every channel: Channel {
+      is_lost(cues[..end], at, desk, patch, channel) == is_lost(cues, at, desk, patch, channel)
+        and has_two_levels(cues[..end], at, desk, patch, channel)
+          == has_two_levels(cues, at, desk, patch, channel)
+    }
+  }
+
+  prove every at in 0..end {
+    can_patch(cues[..end], at, desk, patch) == can_patch(cues, at, desk, patch)
+  }
+
+  prove every at in 0..end {
+    is_lowest(refusal.misfit, cues[..end], at, desk, patch)
+      == is_lowest(refusal.misfit, cues, at, desk, patch)
   }
 }
 

@@ -63,8 +63,14 @@ fn write_heading(edit text: Text, heading: Heading) {
   text.push('\n')
 }
 
-// Writes the settings' channels, without their levels.
-pub fn write_selection(edit text: Text, settings: [Setting]) {
+// Lists the settings' channels, without their levels.
+pub fn selection_text(settings: [Setting]) -> Text {
+  var text = ""
+  write_selection(edit text, settings)
+  text
+}
+
+fn write_selection(edit text: Text, settings: [Setting]) {
   for at, setting in settings {
     if at > 0 { text.push(',') }
     text.add("{setting.first}")
