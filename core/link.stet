@@ -78,6 +78,19 @@ fn Link.targets_of(self, part: Range) -> Range {
 
 // Returns the links between the two sides of a line, or none if their counts don't allow any.
 pub fn link_up(sources: [Range], targets: [Range]) -> List<Link>? {
+  spec left = listed(sources)
+  spec right = listed(targets)
+  claim (result is not none) == (left.size == right.size or left.size == 1 or right.size == 1)
+  claim if result is some(links) {
+    if left.size == 1 or right.size == 1 {
+      joins_all(links, sources, targets)
+    } else {
+      pairs_in_order(links, sources, targets)
+    }
+  }
+
+  proof counts_one(sources)
+  proof counts_one(targets)
   if sources is [only] and only.first == only.last {
     targets.map(range => Link { sources: only, targets: range })
   } else if targets is [only] and only.first == only.last {
@@ -89,12 +102,23 @@ pub fn link_up(sources: [Range], targets: [Range]) -> List<Link>? {
 
 // Returns none if one side has more channels than the other.
 fn pair_off(sources: [Range], targets: [Range]) -> List<Link>? {
+  claim (result is not none) == (listed(sources).size == listed(targets).size)
+  claim if result is some(links) { pairs_in_order(links, sources, targets) }
+
   var links = List<Link>(), from = Cursor {}, to = Cursor {}
   while from.at < sources.size and to.at < targets.size {
+    invariant from.is_in(sources) and to.is_in(targets)
+    invariant every link in links { link.is_even() }
+    invariant listed(links.map(link => link.sources)) == from.passed(sources)
+    invariant listed(links.map(link => link.targets)) == to.passed(targets)
+    invariant from.passed(sources).size == to.passed(targets).size
+
     count = min(from.left_in(sources), to.left_in(targets))
     links.push(Link { sources: from.advance(sources, count), targets: to.advance(targets, count) })
   }
 
+  proof passes_all_at_the_end(from, sources)
+  proof passes_all_at_the_end(to, targets)
   if from.at == sources.size and to.at == targets.size { links } else { none }
 }
 
@@ -111,6 +135,8 @@ fn Cursor.left_in(self, ranges: [Range]) -> Int {
 // Moves past the next `count` channels, and returns them.
 fn Cursor.advance(edit self, ranges: [Range], count: Int) -> Range {
   require @at < ranges.size and 1 <= count <= @left_in(ranges)
+  claim @is_in(ranges) and result.last - result.first + 1 == count
+  claim @passed(ranges) == (old self).passed(ranges) + range_list(result.first, result.last + 1)
 
   first = ranges[@at].first + @used
   self = if count == @left_in(ranges) {
@@ -120,4 +146,53 @@ fn Cursor.advance(edit self, ranges: [Range], count: Int) -> Range {
   }
 
   Range { first: Channel(first), last: Channel(first + count - 1) }
+}
+
+// Every channel of the ranges, in the order written.
+pub spec fn listed(ranges: [Range]) -> [Int] {
+  claim result.size >= ranges.size
+
+  last = ranges.last() else return []
+  listed(ranges[..ranges.size - 1]) + range_list(last.first, last.last + 1)
+}
+
+// Every source goes to every target, and nothing else goes anywhere.
+pub spec fn joins_all(links: [Link], sources: [Range], targets: [Range]) -> Bool {
+  every from: Channel, to: Channel {
+    (any link in links { link.joins(from, to) })
+      == ((any range in sources { range.has(from) }) and any range in targets { range.has(to) })
+  }
+}
+
+// The links cut both sides at the same counts, and keep their order.
+pub spec fn pairs_in_order(links: [Link], sources: [Range], targets: [Range]) -> Bool {
+  listed(links.map(link => link.sources)) == listed(sources)
+    and listed(links.map(link => link.targets)) == listed(targets)
+    and every link in links { link.is_even() }
+}
+
+spec fn Link.is_even(self) -> Bool {
+  @sources.last - @sources.first == @targets.last - @targets.first
+}
+
+spec fn Cursor.is_in(self, ranges: [Range]) -> Bool {
+  if @at < ranges.size { ranges[@at].first + @used <= ranges[@at].last } else { @at == ranges.size }
+}
+
+// The channels before the cursor.
+spec fn Cursor.passed(self, ranges: [Range]) -> [Int] {
+  range = ranges.get(@at) else return listed(ranges)
+  listed(ranges[..@at]) + range_list(range.first, range.first + @used)
+}
+
+proof fn counts_one(ranges: [Range]) {
+  claim (listed(ranges).size == 1) == (ranges.size == 1 and ranges[0].first == ranges[0].last)
+}
+
+proof fn passes_all_at_the_end(cursor: Cursor, ranges: [Range]) {
+  require cursor.is_in(ranges)
+  decreases ranges.size
+  claim if cursor.at < ranges.size { cursor.passed(ranges).size < listed(ranges).size }
+
+  if cursor.at + 1 < ranges.size { passes_all_at_the_end(cursor, ranges[..ranges.size - 1]) }
 }

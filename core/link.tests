@@ -17,7 +17,7 @@ test "the widest ranges are linked whole" {
 
 type FewChannels = u32 where 1 <= it <= 4
 
-fn listed(ranges: [Range]) -> List<Int> {
+fn channels_of(ranges: [Range]) -> List<Int> {
   ranges.flat_map(range => List.filled_by(range.last - range.first + 1, at => range.first + at))
 }
 
@@ -43,8 +43,9 @@ test "linking agrees with a list of the channels on each side" (
   // The sources in another order have an equal count, which is otherwise rare.
   targets = each(right.map(((a, b)) => span(min(a, b), max(a, b))), sources.reversed())
   linked = link_up(sources, targets).map(links => links.flat_map(link => {
-    pairs(listed([link.sources]), listed([link.targets])) else panic("a link's counts match")
+    pairs(channels_of([link.sources]), channels_of([link.targets]))
+      else panic("a link's counts match")
   }))
 
-  expect linked == pairs(listed(sources), listed(targets))
+  expect linked == pairs(channels_of(sources), channels_of(targets))
 }
