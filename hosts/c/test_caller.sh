@@ -88,6 +88,10 @@ awk 'BEGIN { for (n = 1; n <= 70000; n++) printf "cue %d\n1-70000 @ out\n%d @ fu
 awk 'BEGIN { for (n = 1; n <= 70000; n++) printf "cue %d\n  %d @ 100\n", n, n }' |
   prints "$work/desks" big big2 "$work/show"
 
+# Each of its cues lights another channel that a small desk lacks.
+echo "small scenes highest 24" >>"$work/desks"
+echo 25-70000 | answers --unplaced "$work/desks" big small "$work/show"
+
 usage="usage: cue-transfer [--patch FILE] [--unplaced] PROFILES SOURCE TARGET FILE [FIRST_CUE [LAST_CUE]]"
 refuses 2 "$usage" $desks
 refuses 2 "$usage" $desks touring house $tour 1 2.5 3

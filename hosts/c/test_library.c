@@ -51,6 +51,21 @@ static void test_bytes_that_are_not_text(void) {
   EXPECT(bad.line == 2 && bad.column == 6 && bad.fault == cues_Fault_extra_text);
 }
 
+static void test_patch_problems(void) {
+  cues_Bytes show = string("cue 2.5\n1 @ 50");
+  cues_Problem shared = cues_repatch(show, string("1-2 > 9"), &SCENE_DESK, &CHANGE_DESK, &WHOLE_SHOW).failed;
+  EXPECT(shared.kind == cues_Problem_two_levels && shared.two_levels.cue == 2500 && shared.two_levels.channel == 9);
+
+  cues_Problem displaced = cues_repatch(show, string("2 > 1"), &SCENE_DESK, &CHANGE_DESK, &WHOLE_SHOW).failed;
+  EXPECT(displaced.kind == cues_Problem_displaced_channel && displaced.displaced_channel.channel == 1);
+
+  EXPECT(!cues_check_patch(string("2 > 1"), &SCENE_DESK, &CHANGE_DESK).is_some);
+  cues_ProblemOrNone problem = cues_check_patch(string("2 > 1\n3, 2 > cut"), &SCENE_DESK, &CHANGE_DESK);
+  EXPECT(problem.is_some && problem.value.kind == cues_Problem_bad_patch_line);
+  cues_BadLine bad = problem.value.bad_patch_line;
+  EXPECT(bad.line == 2 && bad.column == 4 && bad.fault == cues_Fault_repeated_source);
+}
+
 static void test_desk_without_channels(void) {
   cues_Desk blank = {0};
   cues_TextOrProblem result;
@@ -110,6 +125,40 @@ static void test_large_show(void) {
 
   cues_drop_Text(&changes.ok);
   cues_drop_Text(&scenes.ok);
+  free((void *)show.data);
+}
+
+// Makes a patch with a line for each channel. The caller frees the result's data.
+static cues_Bytes make_patch(const int *sources, const int *targets) {
+  char *text;
+  size_t size;
+  FILE *file = open_memstream(&text, &size);
+  EXPECT(file);
+  for (int at = 0; at < CHANNELS; at++) fprintf(file, "%d > %d\n", sources[at], targets[at]);
+  EXPECT(fclose(file) == 0);
+  return bytes_of(text, size);
+}
+
+static void test_large_patch(void) {
+  cues_Bytes show = make_large_show();
+  static int in_order[CHANNELS], shuffled[CHANNELS];
+  for (int at = 0; at < CHANNELS; at++) {
+    int other = rand() % (at + 1);
+    shuffled[at] = shuffled[other];
+    shuffled[other] = in_order[at] = at + 1;
+  }
+
+  cues_Bytes there = make_patch(in_order, shuffled), back = make_patch(shuffled, in_order);
+  cues_TextOrProblem moved = cues_repatch(show, there, &CHANGE_DESK, &CHANGE_DESK, &WHOLE_SHOW);
+  EXPECT(moved.kind == cues_TextOrProblem_ok);
+  cues_TextOrProblem restored = cues_repatch(bytes_of(moved.ok.data, moved.ok.size), back, &CHANGE_DESK, &CHANGE_DESK, &WHOLE_SHOW);
+  EXPECT(restored.kind == cues_TextOrProblem_ok);
+  expect_levels(restored.ok, &CHANGE_DESK, 0);
+
+  cues_drop_Text(&restored.ok);
+  cues_drop_Text(&moved.ok);
+  free((void *)back.data);
+  free((void *)there.data);
   free((void *)show.data);
 }
 
@@ -188,8 +237,10 @@ int main(void) {
   test_overlap(&SCENE_DESK, 80);
   test_overlap(&CHANGE_DESK, 30);
   test_bytes_that_are_not_text();
+  test_patch_problems();
   test_desk_without_channels();
   test_large_show();
+  test_large_patch();
   test_long_show_with_large_groups();
   test_any_use_of_groups();
   return 0;
