@@ -2,7 +2,8 @@
 
 A library for C that rewrites lighting cue files between two kinds of desk. On a desk that stores
 **scenes**, a lamp that a cue doesn't mention goes dark. On one that stores **changes**, it keeps its
-level. After conversion, every channel has the same level in every cue.
+level. After conversion, every channel has the same level in every cue. A **patch** can also move the
+levels to the other desk's channel numbers.
 
 ## Try it
 
@@ -19,7 +20,7 @@ That converts cues 2.5 to 3 from the `touring` desk to the `house` desk, and pri
     cue 3 "Blackout"
 
 Leave out the last number to go on to the end, or both for the whole show. demo/desks.txt has the
-desks' profiles. Either file may be a pipe, begin with a UTF-8 byte order mark, and end its lines with
+desks' profiles. Any file may be a pipe, begin with a UTF-8 byte order mark, and end its lines with
 LF, CR LF or CR. The program exits with 1 if it refuses a file, and 2 if its arguments are wrong.
 
 ## Cue files
@@ -45,6 +46,54 @@ LF, CR LF or CR. The program exits with 1 if it refuses a file, and 2 if its arg
 A written cue has one line for each level, with channels joined into ranges. Groups are written as
 their channels, and comments are left out. For a desk that stores changes, the first cue sets every
 channel of that desk, dark ones too, so that nothing is left of what was on stage.
+
+## Repatching a show
+
+demo/wide.cues was made on the `arena` desk, which has 600 channels. The `house` desk has 24, and
+refuses it. Ask which lit channels have no place there:
+
+    $ out/cue-transfer --unplaced demo/desks.txt arena house demo/wide.cues
+    501-504,600
+
+Write a patch that gives each of them a place, or cuts it. This is demo/house.patch:
+
+    501-504 > 11-14
+    600 > 20, 22
+
+Ask again with the patch, and nothing is printed. Then convert:
+
+    $ out/cue-transfer --patch demo/house.patch --unplaced demo/desks.txt arena house demo/wide.cues
+    $ out/cue-transfer --patch demo/house.patch demo/desks.txt arena house demo/wide.cues
+    cue 1 fade 3 "Dawn"
+      1-4 @ 80
+      11-14 @ 30
+    cue 2
+      20,22 @ 100
+      1,3-4 @ 80
+      11-14 @ 30
+    cue 3
+      1,3-4 @ 80
+
+The options come before the other arguments, in either order, and work with an excerpt too.
+
+Each line of a patch has source channels, `>`, and then target channels or `cut`. Each side lists
+channels and ranges, but no groups. Blanks, comments, case and line ends are as in a cue file.
+
+    501-504 > 11-14   # Sides of equal count pair off, in the order written.
+    600 > 20, 22      # One source goes to every target.
+    1-4 > 9           # Every source goes to one target, which they share.
+    7 > cut           # This is left out on purpose, lit or not.
+
+- All lines act at once, so two channels can swap. Overlaps are settled first, on the source's numbers.
+- A source channel that the patch doesn't name keeps its number. It has **no place** if the target desk
+  lacks that number, or the patch lists it as a target. A target that nothing goes to is dark.
+- A conversion is refused if a cue that's asked for lights a channel with no place, or if channels that
+  share a target differ in it, with dark counted as 0. The message names the earliest such cue, and its
+  lowest channel with no place, or else its lowest target with two levels. `--unplaced` doesn't check
+  sharing.
+- A patch is refused, before the show is read, for a line that can't be read, any other pair of counts,
+  a downward range, a channel beyond its own desk, or a source channel that's named twice. The message
+  gives the first bad line and its column.
 
 ## Limits
 
@@ -81,20 +130,23 @@ int main(void) {
 | Function | What it returns |
 |-|-|
 | `cues_convert` | The converted file or excerpt. Free it with `cues_drop_Text`. |
+| `cues_repatch` | The same, with a patch's text after the file's. The patch may be empty. |
+| `cues_list_unplaced` | For the same arguments, the lit channels with no place, as in `4,501-504`, with no line end. Free it with `cues_drop_Text`. |
+| `cues_check_patch` | The problem with a patch, if it has one, without a show. |
 | `cues_read_scenes` | For each cue, the levels that it states, zeros included, and the channels that are then lit. Free them with `cues_drop_SceneList`. |
 | `cues_parse_cue_number` | A cue number for an excerpt. In C, cue numbers and seconds are in thousandths. |
 | `cues_Problem_message` | Why a file was refused. Free it with `cues_drop_Text`. |
 
 The library keeps no state, and opens no files. A call aborts the process if memory or stack runs out,
 or if a profile is invalid, such as one with no channels. To get a status instead, call
-`cues_try_convert`, as hosts/c/cue_transfer.c does. Stet asks that a calling thread have just over
+its `cues_try_` form, as hosts/c/cue_transfer.c does. Stet asks that a calling thread have just over
 1 MB of stack. In practice 128 KB is enough for a very large cue, and 64 KB isn't.
 
 ## What's proved, and what's tested
 
-The proofs begin with the cues that the reader finds in a file, and end with the cues that the
-writer is given. Between those, these are proved of the functions that C calls, for every file, pair
-of desks and excerpt.
+The proofs begin with the cues and the patch that the readers find in the files, and end with the cues
+or channels that the writer is given. Between those, these are proved of the functions that C calls,
+for every file, patch, pair of desks and excerpt.
 
 `cues_convert`:
 
@@ -108,6 +160,23 @@ of desks and excerpt.
   excerpt runs backward, or a cue asked for lights a channel that the target lacks. The `Problem`
   that's returned is true of the file.
 
+`cues_repatch`:
+
+- It returns the writer's text for just the cues asked for, as `cues_convert` does, in the target's
+  numbers. After the first cue, a desk that stores changes is given exactly the targets that change.
+- In every cue, each source channel's level is on every target that it goes to, and no other target is
+  lit. That holds for an excerpt too, whatever was on stage.
+- A lit channel is left out only where the patch cuts it.
+- Files that can be read are refused exactly when the excerpt is bad, or a cue asked for lights a
+  channel with no place or gives a target two levels. The `Problem` names the earliest such cue and
+  the lowest channel, and only says that the desk lacks a number if it does.
+
+`cues_list_unplaced`:
+
+- It lists exactly the channels with no place that the cues asked for light. Files that can be read are
+  refused only for a bad excerpt.
+- A cut takes no other channel's place away. So with just those cut, no lit channel is unplaced.
+
 `cues_read_scenes`:
 
 - A file that can be read gives one scene for each cue, with the levels that the cue states and
@@ -120,6 +189,8 @@ Some steps of reading and writing are proved too:
   on it and every member of the groups that it names, however many there are, and to nothing else.
 - Every heading that's read becomes a cue. Their numbers rise, and they name no channel that the
   source desk lacks.
+- The two sides that are read for a patch's line pair off in order, split or share, and any other
+  counts are refused.
 - The writer is never given a cue that names a channel twice, or a heading that the format can't
   spell. Sorting a cue's settings by level changes no channel's level.
 - No file makes the library's own code index out of range or overflow.
@@ -130,13 +201,16 @@ These are only tested:
   that reading always ends. The tests try every byte at several places in a line.
 - Joining the reader's steps, which keeps the groups from one line to the next and puts each line
   under its cue. The tests have 5,000 groups, and a group of 5,000 members.
+- Reading a patch: gathering its lines and cuts, finding a source that's named twice, reporting the
+  first bad line, and `cues_check_patch`.
 - Spelling cues as text, making selections compact, and the words of a refusal.
 - That naming a group doesn't copy it. Shows that name large groups thousands of times are converted
   in no more memory than 50 times their file's size.
 - The C program and its profiles.
 
-The tests compare conversions and scenes with a lamp-by-lamp model, on small generated shows and on
-shows with dozens of large groups. From C, they take 1,000 cues on 32,768 channels there and back,
-and convert a file of 70,000 cues.
+The tests compare conversions, patches, unplaced channels and scenes with a lamp-by-lamp model, on
+small generated shows and on shows with dozens of large groups. From C, they take 1,000 cues on 32,768
+channels there and back, with and without a patch that shuffles every channel, and convert a file of
+70,000 cues.
 
 That a profile from C is valid is checked at run time, on every call.
