@@ -220,6 +220,7 @@ fn rewrite(text: [u8], patch: Patch, source: Desk, target: Desk, excerpt: Excerp
   cues = read_file(text, source)
   (start, end) = locate(cues, excerpt)
   written = transfer(cues[..end], start, source, target, patch) catch refusal {
+    // These steps are for `repatch`'s claim about the reason, which is stated of the whole show.
     prove start == excerpt.start_in(cues) and excerpt.has(refusal.cue)
     prove is_earliest(refusal, cues, start, source, patch) by {
       later_cues_keep_the_earliest(refusal, cues, start, end, source, patch)

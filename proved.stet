@@ -75,13 +75,9 @@ pub proof fn only_a_cut_loses_a_lamp(
   require can_patch(cues, at, desk, patch) and level_in_show(cues, at, desk, from) > 0
   claim patch.leaves_out(from) or any to: Channel { to <= patch.channels and patch.sends(from, to) }
 
-  prove not is_lost(cues, at, desk, patch, from)
-
   if patch.links.first_where(link => link.sources.has(from)) is some(link) {
     paired = Channel(min(Int(link.targets.first) + from - link.sources.first, link.targets.last))
     prove link.joins(from, paired) and patch.sends(from, paired)
-  } else {
-    prove patch.leaves_out(from) or patch.sends(from, from)
   }
 }
 

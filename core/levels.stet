@@ -43,9 +43,7 @@ pub fn Levels.of_ascending(settings: [Setting]) -> Levels? {
 
   var steps = List<Step>(), next = 1
   for at, setting in settings {
-    invariant is_in_order(steps)
     invariant every step in steps { step.from < next }
-    invariant every done in settings[..at] { done.last < next }
     invariant every channel: Channel, level: Level {
       (channel < next and level_in(steps, channel) == level)
         == gives(settings[..at], channel, level)

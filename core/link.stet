@@ -27,10 +27,12 @@ pub spec fn Link.brings(self, scene: Levels, limit: Int, to: Channel, level: Lev
   }
 }
 
-// A source that goes to `to`, which is `first` or later if any is.
-pub spec fn Link.source_for(self, to: Channel, first: Channel) -> Channel {
-  if @targets.first == @targets.last { return first }
-  Channel(max(min(Int(@sources.first) + to - @targets.first, @sources.last), 1))
+// The source that's paired with `to`. In a split or a share, any `chosen` source goes there.
+spec fn Link.source_for(self, to: Channel, chosen: Channel) -> Channel {
+  require @targets.has(to)
+
+  if @sources.first == @sources.last or @targets.first == @targets.last { return chosen }
+  @sources.first + (to - @targets.first)
 }
 
 // Adds what the link gives its targets in a scene. A dark source gives them 0.
@@ -42,7 +44,6 @@ pub fn Link.carry(self, scene: Levels, edit sent: List<Setting>) {
 
   var from = @sources.first
   loop {
-    invariant @sources.has(from)
     invariant every to: Channel, level: Level {
       gives(sent, to, level) == (gives(old sent, to, level) or @brings(scene, from - 1, to, level))
     }
@@ -90,7 +91,6 @@ pub fn link_up(sources: [Range], targets: [Range]) -> List<Link>? {
   }
 
   proof counts_one(sources)
-  proof counts_one(targets)
   if sources is [only] and only.first == only.last {
     targets.map(range => Link { sources: only, targets: range })
   } else if targets is [only] and only.first == only.last {

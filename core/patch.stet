@@ -91,29 +91,8 @@ pub fn Patch.place(self, scene: Levels) -> Levels fails Misfit {
     if @sends(from, to) and not @is_free(to) { gives(sent, to, scene.get(from) else 0) }
   }
 
-  prove every to: Channel, level: Level {
-    if gives(sent, to, level) {
-      not @is_free(to)
-        and any from: Channel { @sends(from, to) and (scene.get(from) else 0) == level }
-    }
-  }
-
   moved = overlay(sent)
   if moved.clash is some(channel) { fail :two_levels(channel) }
-
-  prove every from: Channel, to: Channel {
-    if @sends(from, to) and not @is_free(to) { moved.levels.get(to) == (scene.get(from) else 0) }
-  }
-
-  prove every to: Channel {
-    if @is_free(to) { moved.levels.get(to) is none }
-  }
-
-  prove every from: Channel, to: Channel {
-    if @sends(from, to) and @is_free(to) { from == to }
-  }
-
-  prove every to: Channel { not @mixes(scene, to) }
 
   scene
     .merge(@kept, if_inside)

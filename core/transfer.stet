@@ -288,23 +288,6 @@ pub proof fn later_cues_keep_the_earliest(
       level_in_show(cues[..end], at, desk, channel) == level_in_show(cues, at, desk, channel)
     }
   }
-
-  prove every at in 0..end {
-    every channel: Channel {
-      is_lost(cues[..end], at, desk, patch, channel) == is_lost(cues, at, desk, patch, channel)
-        and has_two_levels(cues[..end], at, desk, patch, channel)
-          == has_two_levels(cues, at, desk, patch, channel)
-    }
-  }
-
-  prove every at in 0..end {
-    can_patch(cues[..end], at, desk, patch) == can_patch(cues, at, desk, patch)
-  }
-
-  prove every at in 0..end {
-    is_lowest(refusal.misfit, cues[..end], at, desk, patch)
-      == is_lowest(refusal.misfit, cues, at, desk, patch)
-  }
 }
 
 // `misfit` names the cue's lowest channel that's lost, or if none is, its lowest with two levels.

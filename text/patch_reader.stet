@@ -20,8 +20,6 @@ pub fn read_patch(text: [u8], last_source: Channel, last_target: Channel) -> Pat
   var named: Named = SortedMap.new()
   var lines = split_lines(text)
   for edit line in lines {
-    invariant every link in links { link.targets.last <= last_target }
-
     if line.is_at_end() { continue }
 
     sources = read_sources(edit line, edit named, last_source)
