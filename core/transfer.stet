@@ -169,8 +169,15 @@ fn lit_level(kept: Level?, stated: Level?) -> Level? {
 
 // Sets every channel of the desk, dark ones too, so that nothing is left of an earlier scene.
 fn in_full(scene: Levels, desk: Desk) -> List<Setting> {
-  blackout = Levels.of(Setting { first: 1, last: desk.channels, level: 0 })
-  blackout.merge(scene, (dark, lit) => lit else dark).settings()
+  blackout = Setting { first: 1, last: desk.channels, level: 0 }
+  match desk.overlap {
+    :highest => {
+      unlit = Levels.of(blackout).merge(scene, (dark, lit) => if lit is none { dark } else { none })
+      if unlit.first() is none { scene.settings() } else { scene.settings() + [blackout] }
+    }
+    // Zeros are written last, so here they'd put out any lit channel that they named.
+    :latest => Levels.of(blackout).merge(scene, (dark, lit) => lit else dark).settings()
+  }
 }
 
 fn changes(before: Levels, after: Levels) -> List<Setting> {

@@ -364,6 +364,36 @@ test "a patch moves each level, or is refused, as it would be lamp by lamp" (
   expect_repatch(file_of([opening] + rest), any_desk(), any_desk(each(5, 12)), seed)
 }
 
+test "the target's overlap rule changes only the first cue's line of zeros, and no refusal" (
+  opening: List<Command>,
+  rest: List<List<Command>>,
+  seed: Int,
+) {
+  source = any_desk()
+  latest = Desk { storage: each(Storage.all), overlap: :latest, channels: each(5, lamp_count) }
+  highest = Desk { ..latest, overlap: :highest }
+  file = file_of([opening] + rest)
+
+  var rng = random.new(seed)
+  patch = each("", patch_text(random_patch(edit rng, source, latest)))
+  excerpt = Excerpt { first: CueNumber.units(1000 * rng.below(1 + rest.size)) }
+  written = repatch(file, patch, source, latest, excerpt) catch problem {
+    expect patch_by_library(file, patch, source, highest, excerpt) == :refused(problem.message())
+    return
+  }
+
+  stage = perform(written, latest, 77)[0].stage
+  dark = List.filled_by(stage.size, at => at + 1).filter(lamp => stage[lamp - 1] == 0)
+  var lines: List<Text> = written.lines().map(line => "{line}")
+  if latest.storage is :changes and not dark.is_empty() {
+    last = lines[1..].find_where(line => line.starts_with("cue ")) else (lines.size - 1)
+    expect lines[last] == "  {selection_of(dark)} @ 0"
+    lines[last] = "  1-{latest.channels} @ 0"
+  }
+
+  expect repatch(file, patch, source, highest, excerpt) == "{lines.join("\n")}\n"
+}
+
 test "a show with large groups is patched as it would be lamp by lamp" {
   seed = each(0..3)
   expect_repatch(large_file(seed, 512), any_desk(512), any_desk(400), seed)

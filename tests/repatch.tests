@@ -45,7 +45,7 @@ test "an excerpt swaps, shares and cuts, and its changes are in the target's num
     cue 2
       2-4 @ 80
       11 @ 30
-      1,5-10,12-24 @ 0
+      1-24 @ 0
     cue 3
       11 @ 0
 

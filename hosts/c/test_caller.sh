@@ -53,6 +53,7 @@ cue 2.5 fade 1/4.5
 cue 3 "Blackout"
 END
 
+# The latest level wins on this desk, so its zeros have to go around the lit channel.
 prints $desks house touring $tour 2.5 <<END
 cue 2.5 fade 1/4.5
   20 @ 100
@@ -65,7 +66,7 @@ prints $desks house studio $tour 1 1 <<END
 cue 1 fade 3 "Dawn"
   1-6 @ 80
   7-8,12 @ 30
-  9-11 @ 0
+  1-12 @ 0
 END
 
 prints $desks house touring /dev/null </dev/null
@@ -77,6 +78,13 @@ prints "$work/desks" big2 big "$work/show" <<END
 cue 1
   70000 @ 50
   1-69999,70001-4294967295 @ 0
+END
+
+echo "big3 changes highest 4294967295" >>"$work/desks"
+prints "$work/desks" big2 big3 "$work/show" <<END
+cue 1
+  70000 @ 50
+  1-4294967295 @ 0
 END
 
 # Profiles may come from a pipe, which can be read only once.
