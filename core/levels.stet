@@ -96,6 +96,7 @@ pub fn Levels.merge(self, other: Levels, combine: pure fn(Level?, Level?) -> Lev
 // Returns the channels that have a level, as ranges in ascending order.
 pub fn Levels.settings(self) -> List<Setting> {
   claim ascends(result)
+  claim every setting in result { @get(setting.first) == setting.level }
   claim every channel: Channel, overlap: Overlap {
     stated_level(result, overlap, channel) == @get(channel)
   }

@@ -38,6 +38,14 @@ pub spec fn ascends(settings: [Setting]) -> Bool {
   }
 }
 
+// The settings are lit ones that ascend, and then one zero, which may name their channels again.
+pub spec fn ends_in_zero(settings: [Setting]) -> Bool {
+  settings.last() is some(last)
+    and last.level == 0
+    and ascends(settings[..settings.size - 1])
+    and every at in 0..settings.size - 1 { settings[at].level > 0 }
+}
+
 // Each cue has a higher number than those before it.
 pub spec fn numbers_rise<S: Owned>(cues: [Cue<S>]) -> Bool {
   every i in 0..cues.size {
@@ -108,4 +116,18 @@ pub proof fn order_is_ignored(
 
   only_silence_is_unmentioned(settings, overlap, channel)
   only_silence_is_unmentioned(reordered, overlap, channel)
+}
+
+// The settings before a closing zero may be in any order too.
+pub proof fn order_before_zero_is_ignored(
+  settings: [Setting],
+  reordered: [Setting],
+  overlap: Overlap,
+  channel: Channel,
+) {
+  require ends_in_zero(settings), is_permutation(reordered, settings)
+  require reordered.last()?.level == 0
+  claim stated_level(reordered, overlap, channel) == stated_level(settings, overlap, channel)
+
+  order_is_ignored(settings[..settings.size - 1], reordered[..reordered.size - 1], overlap, channel)
 }

@@ -2,7 +2,7 @@
 
 import ./command { Command, settle }
 import ./levels { Levels }
-import ./meaning { ascends, if_lit, level_after, level_in_show, stated_level }
+import ./meaning { ascends, ends_in_zero, if_lit, level_after, level_in_show, stated_level }
 import ./patch { Misfit, Patch }
 import ./show { Channel, Cue, CueNumber, Desk, Heading, Level, Overlap, Setting, Storage }
 
@@ -169,6 +169,18 @@ fn lit_level(kept: Level?, stated: Level?) -> Level? {
 
 // Sets every channel of the desk, dark ones too, so that nothing is left of an earlier scene.
 fn in_full(scene: Levels, desk: Desk) -> List<Setting> {
+  proved require every channel: Channel { scene.get(channel) != 0 }
+  claim if desk.overlap is :highest {
+    has_one_range_of_zeros(result, desk)
+  } else {
+    ascends(result)
+  }
+
+  claim every channel: Channel {
+    stated_level(result, desk.overlap, channel)
+      == if channel <= desk.channels { scene.get(channel) else 0 } else { scene.get(channel) }
+  }
+
   blackout = Setting { first: 1, last: desk.channels, level: 0 }
   match desk.overlap {
     :highest => {
@@ -210,9 +222,16 @@ pub spec fn is_faithful(
         ) == patched_level(cues, start + at, source, patch, channel)
       }
     })
-    // No cue names a channel twice, so the target's overlap rule never comes into play. Nor does it
-    // name one that the target lacks.
+    // No cue names a channel that the target lacks. Nor does it name one twice, except in the
+    // opening zeros of a desk where they can't beat a lit level.
     and (every cue in written { fits(cue, target) })
+    and (every at in 0..written.size {
+      if at == 0 and target.storage is :changes and target.overlap is :highest {
+        has_one_range_of_zeros(written[at].settings, target)
+      } else {
+        ascends(written[at].settings)
+      }
+    })
     // After its first cue, a desk that stores changes is given the changes and nothing else.
     and if target.storage is :changes {
       every at in 1..written.size { names_changes(written[at], cues, start + at, source, patch) }
@@ -367,8 +386,21 @@ pub spec fn shows(scene: Scene, cues: [Cue<Command>], at: Int, desk: Desk) -> Bo
 }
 
 spec fn fits(cue: Cue, desk: Desk) -> Bool {
-  ascends(cue.settings) and every channel: Channel {
+  every channel: Channel {
     channel <= desk.channels or stated_level(cue.settings, desk.overlap, channel) is none
+  }
+}
+
+// If the settings leave a channel dark, their only zero comes last and covers the whole desk.
+// Otherwise they have no zero.
+spec fn has_one_range_of_zeros(settings: [Setting], desk: Desk) -> Bool {
+  if any channel: Channel {
+    channel <= desk.channels and (stated_level(settings, desk.overlap, channel) else 0) == 0
+  } {
+    ends_in_zero(settings)
+      and settings.last() == Setting { first: 1, last: desk.channels, level: 0 }
+  } else {
+    ascends(settings) and every setting in settings { setting.level > 0 }
   }
 }
 

@@ -1,12 +1,14 @@
 // Writes cues in the format that reader.stet reads.
 
-import ../core/meaning { ascends, numbers_rise, order_is_ignored, stated_level }
+import ../core/meaning {
+  ascends, ends_in_zero, numbers_rise, order_before_zero_is_ignored, order_is_ignored, stated_level,
+}
 import ../core/show { Channel, Cue, Heading, Overlap, Setting }
 import ./line { is_one_line }
 
 // Gives each level of a cue one line, brightest first.
 pub fn write_cues(cues: [Cue]) -> Text {
-  proved require every cue in cues { ascends(cue.settings) }
+  proved require every cue in cues { ascends(cue.settings) or ends_in_zero(cue.settings) }
 
   // The reader would refuse or misread any other headings.
   proved require numbers_rise(cues)
@@ -38,13 +40,18 @@ pub spec fn is_writable(heading: Heading) -> Bool {
 // Writes a cue number or a time with no more places than it needs.
 pub fn decimal_text<D: Decimal>(number: D) -> Text { number.text().without_trailing_zeros() }
 
-// If a channel were named twice, this could change which of its levels is the latest.
+// If a channel were named twice, this could change which of its levels is the latest. A closing
+// zero is safe, since it stays last.
 fn brightest_first(settings: [Setting]) -> List<Setting> {
-  proved require ascends(settings)
+  proved require ascends(settings) or ends_in_zero(settings)
   claim every channel: Channel, overlap: Overlap {
     stated_level(result, overlap, channel) == stated_level(settings, overlap, channel)
   } by {
-    order_is_ignored(settings, result, overlap, channel)
+    if ascends(settings) {
+      order_is_ignored(settings, result, overlap, channel)
+    } else {
+      order_before_zero_is_ignored(settings, result, overlap, channel)
+    }
   }
 
   var sorted = copy settings

@@ -11,7 +11,7 @@ type Thousandths = Int where it >= 0
 // The reader gives no other labels.
 type Label = Text where not it.has('"') and not it.has('\n') and not it.has('\r')
 
-// The settings may overlap, which no real caller's can, since this only checks how they're spelled.
+// The settings may overlap more freely than a real caller's, since this only checks their spelling.
 test "what's written reads back the same" (
   number: Thousandths,
   times: (Thousandths, Thousandths)?,
