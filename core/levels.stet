@@ -103,6 +103,7 @@ pub fn Levels.settings(self) -> List<Setting> {
 
   var settings = List<Setting>()
   for at, step in @steps {
+    // This is why they ascend.
     invariant every setting in settings { setting.last < start_of(@steps, at) }
     invariant every channel: Channel, overlap: Overlap {
       stated_level(settings, overlap, channel)

@@ -90,6 +90,7 @@ pub fn link_up(sources: [Range], targets: [Range]) -> List<Link>? {
     }
   }
 
+  // A side that counts as one channel can only be a single range of one.
   proof counts_one(sources)
   if sources is [only] and only.first == only.last {
     targets.map(range => Link { sources: only, targets: range })
