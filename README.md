@@ -45,7 +45,16 @@ LF, CR LF or CR. The program exits with 1 if it refuses a file, and 2 if its arg
 
 A written cue has one line for each level, with channels joined into ranges. Groups are written as
 their channels, and comments are left out. For a desk that stores changes, the first cue sets every
-channel of that desk, dark ones too, so that nothing is left of what was on stage.
+channel of that desk, dark ones too, so that nothing is left of what was on stage. Unless it lights
+them all, it ends with a line of zeros, which depends on the **target** desk's overlap rule:
+
+- Where the `highest` level wins, it's one range over the whole desk, such as `1-24 @ 0`. The lit
+  channels keep the levels above it.
+- Where the `latest` wins, that line would black the cue out. So it lists just the dark channels, such
+  as `3,9-11,13-19,21-24 @ 0`.
+
+So the target's profile has to give its real rule. Convert a file that was written for a `highest`
+desk again before loading it on a `latest` one.
 
 ## Repatching a show
 
@@ -154,7 +163,10 @@ for every file, patch, pair of desks and excerpt.
   labels.
 - Every channel has the same level in every cue. That holds for an excerpt too, whatever the target
   desk had on stage before it.
-- Overlaps are settled by the source desk's rule, and no converted cue names a channel twice.
+- Overlaps are settled by the source desk's rule.
+- For a desk that stores changes and where the highest level wins, the first cue's only zero is one
+  range over the whole desk, and comes last. It has none if it lights every channel. But for that
+  range, no converted cue names a channel twice.
 - After the first cue, a desk that stores changes is given exactly the channels that change.
 - A file that can be read is refused exactly when an end of the excerpt isn't a cue of the show, the
   excerpt runs backward, or a cue asked for lights a channel that the target lacks. The `Problem`
@@ -163,7 +175,8 @@ for every file, patch, pair of desks and excerpt.
 `cues_repatch`:
 
 - It returns the writer's text for just the cues asked for, as `cues_convert` does, in the target's
-  numbers. After the first cue, a desk that stores changes is given exactly the targets that change.
+  numbers, and with the same opening zeros. After the first cue, a desk that stores changes is given
+  exactly the targets that change.
 - In every cue, each source channel's level is on every target that it goes to, and no other target is
   lit. That holds for an excerpt too, whatever was on stage.
 - A lit channel is left out only where the patch cuts it.
@@ -191,8 +204,8 @@ Some steps of reading and writing are proved too:
   source desk lacks.
 - The two sides that are read for a patch's line pair off in order, split or share, and any other
   counts are refused.
-- The writer is never given a cue that names a channel twice, or a heading that the format can't
-  spell. Sorting a cue's settings by level changes no channel's level.
+- The writer is never given a cue that names a channel twice, except in a closing zero, or a heading
+  that the format can't spell. Sorting a cue's settings by level changes no channel's level.
 - No file makes the library's own code index out of range or overflow.
 
 These are only tested:
