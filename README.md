@@ -106,7 +106,8 @@ channels and ranges, but no groups. Blanks, comments, case and line ends are as 
 
 ## Limits
 
-- A file that's cut short isn't noticed. `1-24 @ 100` that has lost its last byte is read as 10.
+- A cue file or a patch that's cut short isn't noticed. `1-24 @ 100` that has lost its last byte is
+  read as 10.
 - Restated levels aren't passed on. After the first cue, a desk that stores changes isn't given a level
   that changes nothing, even a deliberate zero.
 - Only LF, CR LF and CR end a line. What follows a U+2028 or a form feed in a comment is still comment.
@@ -153,20 +154,20 @@ its `cues_try_` form, as hosts/c/cue_transfer.c does. Stet asks that a calling t
 
 ## What's proved, and what's tested
 
-The proofs begin with the cues and the patch that the readers find in the files, and end with the cues
-or channels that the writer is given. Between those, these are proved of the functions that C calls,
-for every file, patch, pair of desks and excerpt.
+A conversion has three steps: it reads the files, works out the new cues, and writes them as text.
+**The middle step is proved. Reading and writing are mostly only tested.** So the rules below take the
+cues and the patch as they were read, and describe the result just before it becomes text. They hold
+for every file, patch, pair of desks and excerpt, as long as the call finishes.
 
 `cues_convert`:
 
-- It returns the writer's text for just the cues asked for, in order, with their numbers, fades and
-  labels.
+- The result has just the cues asked for, in order, with their numbers, fades and labels.
 - Every channel has the same level in every cue. That holds for an excerpt too, whatever the target
   desk had on stage before it.
 - Overlaps are settled by the source desk's rule.
-- For a desk that stores changes and where the highest level wins, the first cue's only zero is one
-  range over the whole desk, and comes last. It has none if it lights every channel. But for that
-  range, no converted cue names a channel twice.
+- If the target stores changes and its highest level wins, the first cue's only zero is one range over
+  the whole desk, and comes last. It's left out if the cue lights every channel.
+- Apart from that range, no converted cue names a channel twice.
 - After the first cue, a desk that stores changes is given exactly the channels that change.
 - A file that can be read is refused exactly when an end of the excerpt isn't a cue of the show, the
   excerpt runs backward, or a cue asked for lights a channel that the target lacks. The `Problem`
@@ -174,21 +175,22 @@ for every file, patch, pair of desks and excerpt.
 
 `cues_repatch`:
 
-- It returns the writer's text for just the cues asked for, as `cues_convert` does, in the target's
-  numbers, and with the same opening zeros. After the first cue, a desk that stores changes is given
-  exactly the targets that change.
+- The rules above on which cues are written, overlaps, the opening zeros and later changes hold here
+  too. What's written is in the target's numbers.
 - In every cue, each source channel's level is on every target that it goes to, and no other target is
   lit. That holds for an excerpt too, whatever was on stage.
 - A lit channel is left out only where the patch cuts it.
 - Files that can be read are refused exactly when the excerpt is bad, or a cue asked for lights a
-  channel with no place or gives a target two levels. The `Problem` names the earliest such cue and
-  the lowest channel, and only says that the desk lacks a number if it does.
+  channel with no place or gives a target two levels. The `Problem` names the earliest such cue, and
+  its lowest channel with no place, or else its lowest target with two levels. It only says that the
+  desk lacks a number if it does.
 
 `cues_list_unplaced`:
 
 - It lists exactly the channels with no place that the cues asked for light. Files that can be read are
   refused only for a bad excerpt.
-- A cut takes no other channel's place away. So with just those cut, no lit channel is unplaced.
+- Cutting a channel takes no other's place away. So once the listed channels are cut, none is left to
+  list.
 
 `cues_read_scenes`:
 
@@ -200,26 +202,31 @@ Some steps of reading and writing are proved too:
 
 - A group has just the channels that are read for it. A line's level goes to every range that's read
   on it and every member of the groups that it names, however many there are, and to nothing else.
-- Every heading that's read becomes a cue. Their numbers rise, and they name no channel that the
-  source desk lacks.
-- The two sides that are read for a patch's line pair off in order, split or share, and any other
-  counts are refused.
-- The writer is never given a cue that names a channel twice, except in a closing zero, or a heading
-  that the format can't spell. Sorting a cue's settings by level changes no channel's level.
+- Every `cue` line that's read becomes a cue. The cues' numbers rise, and no cue names a channel that
+  the source desk lacks.
+- The step that matches a patch line's two sides pairs them off in order, splits or shares, and finds
+  no match for any other counts.
+- Every cue number, fade and label that's to be written is one that the format can hold.
+- Putting a cue's levels in order, brightest first, changes no channel's level.
 - No file makes the library's own code index out of range or overflow.
 
 These are only tested:
 
-- Splitting a file into lines, names and numbers, accepting good lines and refusing bad ones, and
-  that reading always ends. The tests try every byte at several places in a line.
-- Joining the reader's steps, which keeps the groups from one line to the next and puts each line
-  under its cue. The tests have 5,000 groups, and a group of 5,000 members.
-- Reading a patch: gathering its lines and cuts, finding a source that's named twice, reporting the
-  first bad line, and `cues_check_patch`.
-- Spelling cues as text, making selections compact, and the words of a refusal.
-- That naming a group doesn't copy it. Shows that name large groups thousands of times are converted
-  in no more memory than 50 times their file's size.
-- The C program and its profiles.
+- Splitting a file into lines, accepting good lines and refusing bad ones. The tests try every byte at
+  several places in a line.
+- That each name, range, level, cue number, fade and label is read as it's written, with `out` as 0
+  and `full` as 100.
+- Keeping the groups from one line to the next, and putting each line under its cue. The tests have
+  5,000 groups, and a group of 5,000 members.
+- Reading a patch: that each line and cut takes effect, that uneven sides or a source that's named
+  twice are refused, which bad line is reported, and `cues_check_patch`.
+- Writing cues and the unplaced list as text, joining channels into ranges, and the words of a refusal.
+- That every call finishes.
+- That naming a group doesn't copy it. The tests name large groups thousands of times, in no more
+  memory than 50 times the file's size, but each of their cues lights just one range. Memory also grows
+  with the result, so a 127 KB file that sets a scattered group in every cue can take 555 MB.
+- The C program and its profiles. It always converts with `cues_repatch`, with an empty patch if it's
+  given none.
 
 The tests compare conversions, patches, unplaced channels and scenes with a lamp-by-lamp model, on
 small generated shows and on shows with dozens of large groups. From C, they take 1,000 cues on 32,768
