@@ -51,3 +51,41 @@ README.md said that shows which name large groups thousands of times convert in 
 file's size. A group of the odd channels up to 32,767, set to a new level in each of 2,000 cues, is a
 file of 127 KB, and took 555 MB. Its output alone is 186 MB, so the sentence was at fault, and not
 the program. The next commit corrects it.
+
+## 2027-01-09, of 076fe14
+
+**I found no bug in the program.** This second review looked where the one above didn't.
+
+### What I tried
+All of it was on a release build, called from C.
+
+- **The column and the words of a refusal.** 12,000 shows and patches, each with one of 61 mistakes
+  planted at a known place, among varied blanks, comments and line ends. Every refusal was right.
+- **Profiles and arguments.** 6,000 generated and damaged profile files against a reader of my own,
+  under the address and undefined-behavior sanitizers. The program also takes a count that begins
+  with `+` or a vertical tab, and reads it correctly. Misplaced options, each kind of file in another's
+  place, a folder, a full disk and a closed output are all refused.
+- **Numbers** that would wrap at 8, 32, 64 or 128 bits, and spellings such as `.5`, `5.` and `1.2000`.
+- **Life inside a host.** Memory running out at each allocation, and under 37,500 heap limits. Stacks
+  of 16 to 64 KB, which give a status and no crash. Coroutines, C++, null input, negative cue numbers
+  in an excerpt, and every prefix of a show and a patch beside an unmapped page.
+- **Size.** A show of over 4 GiB, 200,000 groups, a million nested ranges, a million cuts in falling
+  order, and the last cue alone of 10,000 on 32,768 lit channels. All but the first were timed, and
+  none took 3 s.
+
+### For the owner to decide
+README.md and NOTES.md warn of none of these.
+
+1. **A `cues_try_` call that runs out of memory keeps that memory, if its heap is `NULL`.** README.md
+   points to hosts/c/cue_transfer.c, which passes `NULL`, and is safe only because it then exits. With
+   a limit of 300 MB, the first 100 cues of the 127 KB show above converted. The whole show then ran
+   out and left 297 MB held, so the same 100 cues failed too. With a `cues_Heap`, nothing was held and
+   they converted. Stet documents this, but README.md could tell a long-running host to pass a heap.
+2. **A profile that's cut short leaves lamps on.** If demo/desks.txt loses its last two bytes, `arena`
+   has 60 channels. An excerpt for it then clears only those, and 61-600 keep what was on stage. It
+   exits with 0. README.md gives this limit only for cue files and patches.
+3. **A quote in a label isn't refused if `#` comes next.** `cue 1 "Spot 6" #2 up"` is written as
+   `cue 1 "Spot 6"`, since the rest reads as a comment. That follows the format, and no level changes.
+4. **One pipe that's named for two files gives the second nothing.** With the profiles piped to
+   `--patch /dev/stdin /dev/stdin touring house demo/tour.cues`, the show comes out unpatched. With a
+   patch piped in, and `/dev/stdin` as the show too, nothing is written. Both exit with 0.
