@@ -4,6 +4,7 @@ import ../core/show { Desk, Overlap }
 import ../cues { Excerpt, convert, repatch }
 
 const tour = Desk { storage: :changes, overlap: :latest, channels: 600 }
+const touring = Desk { ..tour, channels: 24 }
 const house = Desk { storage: :scenes, overlap: :highest, channels: 24 }
 const studio = Desk { storage: :changes, overlap: :highest, channels: 24 }
 
@@ -79,4 +80,12 @@ test "a first cue that lights nothing has only its zeros" {
 test "where the latest level wins, the zeros leave the lit channels alone" {
   expect convert(tour_show, tour, Desk { ..studio, overlap: :latest }, second_cue)
     == "cue 2.5 fade 1/4.5\n  20 @ 100\n  1-2,4 @ 80\n  5-8,12 @ 30\n  3,9-11,13-19,21-24 @ 0\n"
+}
+
+test "a show that was converted for one desk isn't dark on a desk with the other overlap rule" {
+  small = Desk { ..studio, channels: 12 }
+  written = convert("cue 1\n1-4 @ 80\ncue 2\n5 @ 30", touring, small)
+  expect convert(written, each(small, touring), house)
+    == "cue 1\n  1-4 @ 80\ncue 2\n  1-4 @ 80\n  5 @ 30\n"
+  expect written == "cue 1\n  1-12 @ 0\n  1-4 @ 80\ncue 2\n  5 @ 30\n"
 }
