@@ -211,12 +211,13 @@ pub spec fn is_faithful(
 ) -> Bool {
   0 <= start <= cues.size - written.size
     and (every at in 0..written.size { written[at].heading == cues[start + at].heading })
-    // Every channel has its level in every cue, whatever was on stage before.
+    // Every channel has its level in every cue, whatever was on stage before, and even if the desk
+    // is swapped for one with the other overlap rule.
     and (every at in 0..written.size {
-      every channel: Channel, opening: Level {
+      every channel: Channel, opening: Level, overlap: Overlap {
         level_after(
           written[..at + 1],
-          target,
+          Desk { ..target, overlap },
           channel,
           if channel <= target.channels { opening } else { 0 },
         ) == patched_level(cues, start + at, source, patch, channel)

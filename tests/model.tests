@@ -364,6 +364,28 @@ test "a patch moves each level, or is refused, as it would be lamp by lamp" (
   expect_repatch(file_of([opening] + rest), any_desk(), any_desk(each(5, 12)), seed)
 }
 
+test "the target's overlap rule changes nothing, and what's written plays the same under either" (
+  opening: List<Command>,
+  rest: List<List<Command>>,
+  seed: Int,
+) {
+  source = any_desk()
+  latest = Desk { storage: each(Storage.all), overlap: :latest, channels: each(5, lamp_count) }
+  highest = Desk { ..latest, overlap: :highest }
+  file = file_of([opening] + rest)
+
+  var rng = random.new(seed)
+  patch = each("", patch_text(random_patch(edit rng, source, latest)))
+  excerpt = Excerpt { first: CueNumber.units(1000 * rng.below(1 + rest.size)) }
+  written = repatch(file, patch, source, highest, excerpt) catch problem {
+    expect patch_by_library(file, patch, source, latest, excerpt) == :refused(problem.message())
+    return
+  }
+
+  expect stages(written, latest, 77) == stages(written, highest, 0)
+  expect repatch(file, patch, source, latest, excerpt) == written
+}
+
 test "the target's overlap rule changes only the first cue's line of zeros, and no refusal" (
   opening: List<Command>,
   rest: List<List<Command>>,
