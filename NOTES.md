@@ -1,11 +1,7 @@
 # Notes
 
 ## Open questions
-- **What should the opening zeros be on a target desk where the latest level wins?** The ticket asks
-  for a last line of `1-24 @ 0` on every desk that stores changes. On such a desk that line would put
-  out the lamps that the cue has just lit, which breaks rules 1 and 2. So it still gets a list of just
-  the dark channels. One range would be safe there as the cue's *first* line, but the ticket says that
-  it's the last. May it come first on those desks?
+None.
 
 ## Rules that must always hold
 1. In every cue written, each source channel's level is on every target channel that it goes to, and
@@ -20,6 +16,8 @@
    stops the conversion.
 7. The list of unplaced channels is exact: cut just those, and the conversion isn't refused for a
    channel with no place.
+8. What's written never depends on the target desk's overlap rule, and plays the same under either
+   rule, whatever was on stage.
 
 ## Other rules
 - The stage is dark before a file's first cue.
@@ -34,9 +32,7 @@
   named `cue` or `group`.
 - A label can't hold a quote or a line break.
 - A file with no cues converts to an empty file.
-- For a desk that stores changes, the first cue written ends with a line of zeros, unless it lights
-  every channel. Where the target's highest level wins, that's one range over the whole desk, even if
-  only one channel is dark. Where its latest wins, it's just the dark channels.
+- The opening zeros cover the whole desk even if only one channel is dark.
 - After the first cue, a level that changes nothing isn't written for a desk that stores changes. So
   a zero on a lamp that's already dark is dropped, and a cue that changes nothing is just its heading.
 - A desk that's used has to have just one profile. Profiles with a zero byte in them are refused.

@@ -43,18 +43,22 @@ LF, CR LF or CR. The program exits with 1 if it refuses a file, and 2 if its arg
   the `latest` wins.
 - Keywords and names ignore the case of A to Z. Lines may end with LF, CR LF or CR. Labels are UTF-8.
 
-A written cue has one line for each level, with channels joined into ranges. Groups are written as
-their channels, and comments are left out. For a desk that stores changes, the first cue sets every
-channel of that desk, dark ones too, so that nothing is left of what was on stage. Unless it lights
-them all, it ends with a line of zeros, which depends on the **target** desk's overlap rule:
+A written cue has one line for each level, brightest first, with channels joined into ranges. Groups
+are written as their channels, and comments are left out. For a desk that stores changes, the first
+cue sets every channel of that desk, dark ones too, so that nothing is left of what was on stage.
+Unless it lights them all, its first line is one range of zeros over the whole desk, and the lit lines
+follow. Later cues list just what changes, with what goes out last:
 
-- Where the `highest` level wins, it's one range over the whole desk, such as `1-24 @ 0`. The lit
-  channels keep the levels above it.
-- Where the `latest` wins, that line would black the cue out. So it lists just the dark channels, such
-  as `3,9-11,13-19,21-24 @ 0`.
+    $ out/cue-transfer demo/desks.txt touring touring demo/tour.cues 2.5
+    cue 2.5 fade 1/4.5
+      1-24 @ 0
+      20 @ 100
+      1-2,4 @ 80
+      5-8,12 @ 30
+    cue 3 "Blackout"
+      1-2,4-8,12,20 @ 0
 
-So the target's profile has to give its real rule. Convert a file that was written for a `highest`
-desk again before loading it on a `latest` one.
+What's written doesn't depend on the target desk's overlap rule, and plays the same under either.
 
 ## Repatching a show
 
@@ -163,10 +167,10 @@ for every file, patch, pair of desks and excerpt, as long as the call finishes.
 
 - The result has just the cues asked for, in order, with their numbers, fades and labels.
 - Every channel has the same level in every cue. That holds for an excerpt too, whatever the target
-  desk had on stage before it.
+  desk had on stage before it, and whichever overlap rule the result is played by.
 - Overlaps are settled by the source desk's rule.
-- If the target stores changes and its highest level wins, the first cue's only zero is one range over
-  the whole desk, and comes last. It's left out if the cue lights every channel.
+- If the target stores changes, the first cue's only zero is one range over the whole desk, and comes
+  first. It's left out if the cue lights every channel.
 - Apart from that range, no converted cue names a channel twice.
 - After the first cue, a desk that stores changes is given exactly the channels that change.
 - A file that can be read is refused exactly when an end of the excerpt isn't a cue of the show, the
@@ -178,7 +182,7 @@ for every file, patch, pair of desks and excerpt, as long as the call finishes.
 - The rules above on which cues are written, overlaps, the opening zeros and later changes hold here
   too. What's written is in the target's numbers.
 - In every cue, each source channel's level is on every target that it goes to, and no other target is
-  lit. That holds for an excerpt too, whatever was on stage.
+  lit. That holds for an excerpt too, whatever was on stage, and under either overlap rule.
 - A lit channel is left out only where the patch cuts it.
 - Files that can be read are refused exactly when the excerpt is bad, or a cue asked for lights a
   channel with no place or gives a target two levels. The `Problem` names the earliest such cue, and
@@ -207,7 +211,8 @@ Some steps of reading and writing are proved too:
 - The step that matches a patch line's two sides pairs them off in order, splits or shares, and finds
   no match for any other counts.
 - Every cue number, fade and label that's to be written is one that the format can hold.
-- Putting a cue's levels in order, brightest first, changes no channel's level.
+- Putting a cue's levels in the order that they're written leaves the opening zeros first, and changes
+  no channel's level under either overlap rule.
 - No file makes the library's own code index out of range or overflow.
 
 These are only tested:
@@ -221,6 +226,8 @@ These are only tested:
 - Reading a patch: that each line and cut takes effect, that uneven sides or a source that's named
   twice are refused, which bad line is reported, and `cues_check_patch`.
 - Writing cues and the unplaced list as text, joining channels into ranges, and the words of a refusal.
+- That the target's overlap rule changes no byte of the text, and that the other lines go brightest
+  first.
 - That every call finishes.
 - That naming a group doesn't copy it. The tests name large groups thousands of times, in no more
   memory than 50 times the file's size, but each of their cues lights just one range. Memory also grows

@@ -25,9 +25,9 @@ fn refusal(text: Str, target: Desk, excerpt: Excerpt) -> Text {
 test "scenes become changes" {
   expect convert(tour, scene_desk, change_desk) == """
     cue 1 fade 3 "Dawn"
+      1-24 @ 0
       1-6 @ 80
       7-8,12 @ 30
-      9-11,13-24 @ 0
     cue 2.5 fade 1/4.5
       20 @ 100
       1-8,12 @ 0
@@ -57,10 +57,10 @@ test "changes become scenes" {
 test "an excerpt carries the levels of the cues before it" {
   expect convert(tour, change_desk, change_desk, Excerpt { first: 2.5, last: 2.5 }) == """
     cue 2.5 fade 1/4.5
+      1-24 @ 0
       20 @ 100
       1-2,4 @ 80
       5-8,12 @ 30
-      3,9-11,13-19,21-24 @ 0
 
     """
 }

@@ -38,12 +38,14 @@ pub spec fn ascends(settings: [Setting]) -> Bool {
   }
 }
 
-// The settings are lit ones that ascend, and then one zero, which may name their channels again.
-pub spec fn ends_in_zero(settings: [Setting]) -> Bool {
-  settings.last() is some(last)
-    and last.level == 0
-    and ascends(settings[..settings.size - 1])
-    and every at in 0..settings.size - 1 { settings[at].level > 0 }
+// The settings are one zero, and then lit ones that ascend within its range.
+pub spec fn opens_with_zero(settings: [Setting]) -> Bool {
+  settings.first() is some(zero)
+    and zero.level == 0
+    and ascends(settings[1..])
+    and every lit in settings[1..] {
+      lit.level > 0 and zero.first <= lit.first and lit.last <= zero.last
+    }
 }
 
 // Each cue has a higher number than those before it.
@@ -118,16 +120,15 @@ pub proof fn order_is_ignored(
   only_silence_is_unmentioned(reordered, overlap, channel)
 }
 
-// The settings before a closing zero may be in any order too.
-pub proof fn order_before_zero_is_ignored(
-  settings: [Setting],
-  reordered: [Setting],
-  overlap: Overlap,
-  channel: Channel,
-) {
-  require ends_in_zero(settings), is_permutation(reordered, settings)
-  require reordered.last()?.level == 0
-  claim stated_level(reordered, overlap, channel) == stated_level(settings, overlap, channel)
+// A zero that comes first only reaches the channels that the other settings don't name, under
+// either rule.
+pub proof fn a_first_zero_never_wins(settings: [Setting], overlap: Overlap, channel: Channel) {
+  require settings.size > 0 and settings[0].level == 0
+  claim stated_level(settings, overlap, channel)
+    == (stated_level(settings[1..], overlap, channel)
+      else if settings[0].covers(channel) { some(0) } else { none })
 
-  order_is_ignored(settings[..settings.size - 1], reordered[..reordered.size - 1], overlap, channel)
+  if settings.size > 1 {
+    a_first_zero_never_wins(settings[..settings.size - 1], overlap, channel)
+  }
 }

@@ -2,7 +2,7 @@
 
 import ./command { Command, settle }
 import ./levels { Levels }
-import ./meaning { ascends, ends_in_zero, if_lit, level_after, level_in_show, stated_level }
+import ./meaning { ascends, if_lit, level_after, level_in_show, opens_with_zero, stated_level }
 import ./patch { Misfit, Patch }
 import ./show { Channel, Cue, CueNumber, Desk, Heading, Level, Overlap, Setting, Storage }
 
@@ -90,7 +90,11 @@ pub fn transfer(
 
       settings = match target.storage {
         :scenes => placed.settings()
-        :changes => if at == start { in_full(placed, target) } else { changes(shown, placed) }
+        :changes => if at == start {
+          in_full(placed, target.channels)
+        } else {
+          changes(shown, placed)
+        }
       }
 
       written.push(Cue { heading: cue.heading, settings })
@@ -167,29 +171,20 @@ fn lit_level(kept: Level?, stated: Level?) -> Level? {
   if level > 0 { level } else { none }
 }
 
-// Sets every channel of the desk, dark ones too, so that nothing is left of an earlier scene.
-fn in_full(scene: Levels, desk: Desk) -> List<Setting> {
+// Sets every channel of the desk, dark ones too, so that nothing is left of an earlier scene. The
+// zeros come first, where neither overlap rule lets them beat a lit level.
+fn in_full(scene: Levels, channels: Channel) -> List<Setting> {
   proved require every channel: Channel { scene.get(channel) != 0 }
-  claim if desk.overlap is :highest {
-    has_one_range_of_zeros(result, desk)
-  } else {
-    ascends(result)
+  proved require every channel: Channel { channel <= channels or scene.get(channel) is none }
+  claim has_one_range_of_zeros(result, channels)
+  claim every channel: Channel, overlap: Overlap {
+    stated_level(result, overlap, channel)
+      == if channel <= channels { scene.get(channel) else 0 } else { none }
   }
 
-  claim every channel: Channel {
-    stated_level(result, desk.overlap, channel)
-      == if channel <= desk.channels { scene.get(channel) else 0 } else { scene.get(channel) }
-  }
-
-  blackout = Setting { first: 1, last: desk.channels, level: 0 }
-  match desk.overlap {
-    :highest => {
-      unlit = Levels.of(blackout).merge(scene, (dark, lit) => if lit is none { dark } else { none })
-      if unlit.first() is none { scene.settings() } else { scene.settings() + [blackout] }
-    }
-    // Zeros are written last, so here they'd put out any lit channel that they named.
-    :latest => Levels.of(blackout).merge(scene, (dark, lit) => lit else dark).settings()
-  }
+  blackout = Setting { first: 1, last: channels, level: 0 }
+  unlit = Levels.of(blackout).merge(scene, (dark, lit) => if lit is none { dark } else { none })
+  if unlit.first() is none { scene.settings() } else { [blackout] + scene.settings() }
 }
 
 fn changes(before: Levels, after: Levels) -> List<Setting> {
@@ -224,11 +219,11 @@ pub spec fn is_faithful(
       }
     })
     // No cue names a channel that the target lacks. Nor does it name one twice, except in the
-    // opening zeros of a desk where they can't beat a lit level.
+    // opening zeros of a desk that stores changes.
     and (every cue in written { fits(cue, target) })
     and (every at in 0..written.size {
-      if at == 0 and target.storage is :changes and target.overlap is :highest {
-        has_one_range_of_zeros(written[at].settings, target)
+      if at == 0 and target.storage is :changes {
+        has_one_range_of_zeros(written[at].settings, target.channels)
       } else {
         ascends(written[at].settings)
       }
@@ -392,14 +387,13 @@ spec fn fits(cue: Cue, desk: Desk) -> Bool {
   }
 }
 
-// If the settings leave a channel dark, their only zero comes last and covers the whole desk.
-// Otherwise they have no zero.
-spec fn has_one_range_of_zeros(settings: [Setting], desk: Desk) -> Bool {
+// If the settings leave one of a desk's channels dark, their only zero comes first and covers the
+// whole desk. Otherwise they have no zero.
+spec fn has_one_range_of_zeros(settings: [Setting], channels: Channel) -> Bool {
   if any channel: Channel {
-    channel <= desk.channels and (stated_level(settings, desk.overlap, channel) else 0) == 0
+    channel <= channels and (stated_level(settings, :highest, channel) else 0) == 0
   } {
-    ends_in_zero(settings)
-      and settings.last() == Setting { first: 1, last: desk.channels, level: 0 }
+    opens_with_zero(settings) and settings[0] == Setting { first: 1, last: channels, level: 0 }
   } else {
     ascends(settings) and every setting in settings { setting.level > 0 }
   }

@@ -25,7 +25,7 @@ const three_cues = show_of([[set(1, 4, 50)], [set(2, 2, 0), set(4, 5, 50)], []])
 
 test "a lamp that a scene leaves out is put out on a desk that stores changes" {
   expect unpatched(as_read(three_cues), 0, scene_desk, change_desk)
-    == show_of([[set(1, 4, 50), set(5, 8, 0)], [set(1, 3, 0), set(5, 5, 50)], [set(4, 5, 0)]])
+    == show_of([[set(1, 8, 0), set(1, 4, 50)], [set(1, 3, 0), set(5, 5, 50)], [set(4, 5, 0)]])
 }
 
 test "a lamp that keeps its level is repeated on a desk that stores scenes" {
@@ -35,10 +35,7 @@ test "a lamp that keeps its level is repeated on a desk that stores scenes" {
 
 test "an excerpt begins by setting every channel" {
   expect unpatched(as_read(three_cues), 2, change_desk, change_desk) == [
-    Cue {
-      heading: three_cues[2].heading,
-      settings: [set(1, 1, 50), set(2, 2, 0), set(3, 5, 50), set(6, 8, 0)],
-    },
+    Cue { heading: three_cues[2].heading, settings: [set(1, 8, 0), set(1, 1, 50), set(3, 5, 50)] },
   ]
 }
 

@@ -386,34 +386,40 @@ test "the target's overlap rule changes nothing, and what's written plays the sa
   expect repatch(file, patch, source, latest, excerpt) == written
 }
 
-test "the target's overlap rule changes only the first cue's line of zeros, and no refusal" (
+// Writes out what a desk has to be given, to put each cue on stage.
+fn write_by_hand(played: [(Int, List<Int>)], desk: Desk) -> Text {
+  lamps = List.filled_by(desk.channels, at => at + 1)
+  var text = ""
+  for at, (number, stage) in played {
+    text.add("cue {number}\n")
+    if desk.storage is :changes and at == 0 and stage.has(0) {
+      text.add("  {selection_of(lamps)} @ 0\n")
+    }
+
+    before = if desk.storage is :changes and at > 0 { played[at - 1].1 } else { stage.map(_ => 0) }
+    for level in reverse 0..=100 {
+      moved = lamps.filter(lamp => stage[lamp - 1] == level and before[lamp - 1] != level)
+      if not moved.is_empty() { text.add("  {selection_of(moved)} @ {level}\n") }
+    }
+  }
+
+  text
+}
+
+test "the opening zeros are one range and come first, and all other lines go brightest first" (
   opening: List<Command>,
   rest: List<List<Command>>,
   seed: Int,
 ) {
   source = any_desk()
-  latest = Desk { storage: each(Storage.all), overlap: :latest, channels: each(5, lamp_count) }
-  highest = Desk { ..latest, overlap: :highest }
+  target = any_desk(each(5, lamp_count))
   file = file_of([opening] + rest)
 
   var rng = random.new(seed)
-  patch = each("", patch_text(random_patch(edit rng, source, latest)))
+  patch = each("", patch_text(random_patch(edit rng, source, target)))
   excerpt = Excerpt { first: CueNumber.units(1000 * rng.below(1 + rest.size)) }
-  written = repatch(file, patch, source, latest, excerpt) catch problem {
-    expect patch_by_library(file, patch, source, highest, excerpt) == :refused(problem.message())
-    return
-  }
-
-  stage = perform(written, latest, 77)[0].stage
-  dark = List.filled_by(stage.size, at => at + 1).filter(lamp => stage[lamp - 1] == 0)
-  var lines: List<Text> = written.lines().map(line => "{line}")
-  if latest.storage is :changes and not dark.is_empty() {
-    last = lines[1..].find_where(line => line.starts_with("cue ")) else (lines.size - 1)
-    expect lines[last] == "  {selection_of(dark)} @ 0"
-    lines[last] = "  1-{latest.channels} @ 0"
-  }
-
-  expect repatch(file, patch, source, highest, excerpt) == "{lines.join("\n")}\n"
+  written = repatch(file, patch, source, target, excerpt) catch _ { return }
+  expect written == write_by_hand(stages(written, target, 77), target)
 }
 
 test "a show with large groups is patched as it would be lamp by lamp" {

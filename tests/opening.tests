@@ -1,4 +1,4 @@
-// The line of zeros that ends the first cue for a desk that stores changes.
+// The line of zeros that opens the first cue for a desk that stores changes.
 
 import ../core/show { Desk, Overlap }
 import ../cues { Excerpt, convert, repatch }
@@ -26,9 +26,9 @@ const second_cue = Excerpt { first: 2.5, last: 2.5 }
 test "a show opens with one range of zeros, and later cues list just what goes out" {
   expect convert(tour_show, tour, studio) == """
     cue 1 fade 3 "Dawn"
+      1-24 @ 0
       1-4 @ 80
       5-8,12 @ 30
-      1-24 @ 0
     cue 2.5 fade 1/4.5
       20 @ 100
       3 @ 0
@@ -40,14 +40,14 @@ test "a show opens with one range of zeros, and later cues list just what goes o
 
 test "an excerpt opens with one range of zeros" {
   expect convert(tour_show, tour, studio, second_cue)
-    == "cue 2.5 fade 1/4.5\n  20 @ 100\n  1-2,4 @ 80\n  5-8,12 @ 30\n  1-24 @ 0\n"
+    == "cue 2.5 fade 1/4.5\n  1-24 @ 0\n  20 @ 100\n  1-2,4 @ 80\n  5-8,12 @ 30\n"
   expect convert(tour_show, house, studio, Excerpt { first: 2.5 })
-    == "cue 2.5 fade 1/4.5\n  20 @ 100\n  1-24 @ 0\ncue 3 \"Blackout\"\n  20 @ 0\n"
+    == "cue 2.5 fade 1/4.5\n  1-24 @ 0\n  20 @ 100\ncue 3 \"Blackout\"\n  20 @ 0\n"
 }
 
 test "a patched excerpt opens with one range of zeros" {
   expect repatch(tour_show, "1, 3 > 3, 1\n12 > cut\n20 > 22, 24", tour, studio, second_cue)
-    == "cue 2.5 fade 1/4.5\n  22,24 @ 100\n  2-4 @ 80\n  5-8 @ 30\n  1-24 @ 0\n"
+    == "cue 2.5 fade 1/4.5\n  1-24 @ 0\n  22,24 @ 100\n  2-4 @ 80\n  5-8 @ 30\n"
 }
 
 test "a desk that stores scenes is given no zeros" {
@@ -57,16 +57,24 @@ test "a desk that stores scenes is given no zeros" {
 
 test "the range of zeros reaches the last channel of the largest desk" {
   expect convert(tour_show, tour, Desk { ..studio, channels: 4_294_967_295 }, Excerpt { last: 1 })
-    == "cue 1 fade 3 \"Dawn\"\n  1-4 @ 80\n  5-8,12 @ 30\n  1-4294967295 @ 0\n"
+    == "cue 1 fade 3 \"Dawn\"\n  1-4294967295 @ 0\n  1-4 @ 80\n  5-8,12 @ 30\n"
 }
 
 test "a first cue that lights every channel has no zeros" {
   text = "cue 1\n1-3 @ 50\n4 @ full\ncue 2\n1, 3 @ 0"
-  small = Desk { ..studio, channels: 4 }
-  expect convert(text, tour, Desk { ..small, overlap: each(Overlap.all) })
-    == "cue 1\n  4 @ 100\n  1-3 @ 50\ncue 2\n  1,3 @ 0\n"
+  small = Desk { ..studio, overlap: each(Overlap.all), channels: 4 }
+  expect convert(text, tour, small) == "cue 1\n  4 @ 100\n  1-3 @ 50\ncue 2\n  1,3 @ 0\n"
   expect convert(text, tour, small, Excerpt { first: 2 })
-    == "cue 2\n  4 @ 100\n  2 @ 50\n  1-4 @ 0\n"
+    == "cue 2\n  1-4 @ 0\n  4 @ 100\n  2 @ 50\n"
+}
+
+test "a later cue's zeros come last, even if they begin at channel 1" {
+  text = "cue 1\n1-3 @ 50\n4 @ full\ncue 2\n1, 3 @ 0\n2 @ 70"
+  small = Desk { ..studio, overlap: each(Overlap.all), channels: 4 }
+  expect convert(text, touring, small)
+    == "cue 1\n  4 @ 100\n  1-3 @ 50\ncue 2\n  2 @ 70\n  1,3 @ 0\n"
+  expect convert(text, touring, small, Excerpt { first: 2 })
+    == "cue 2\n  1-4 @ 0\n  4 @ 100\n  2 @ 70\n"
 }
 
 test "a first cue that lights nothing has only its zeros" {
@@ -77,9 +85,17 @@ test "a first cue that lights nothing has only its zeros" {
     == "cue 3 \"Blackout\"\n  1 @ 0\n"
 }
 
-test "where the latest level wins, the zeros leave the lit channels alone" {
-  expect convert(tour_show, tour, Desk { ..studio, overlap: :latest }, second_cue)
-    == "cue 2.5 fade 1/4.5\n  20 @ 100\n  1-2,4 @ 80\n  5-8,12 @ 30\n  3,9-11,13-19,21-24 @ 0\n"
+test "the zeros come first under either overlap rule" {
+  expect convert(tour_show, touring, each(touring, studio), Excerpt { first: 2.5 }) == """
+    cue 2.5 fade 1/4.5
+      1-24 @ 0
+      20 @ 100
+      1-2,4 @ 80
+      5-8,12 @ 30
+    cue 3 "Blackout"
+      1-2,4-8,12,20 @ 0
+
+    """
 }
 
 test "a show that was converted for one desk isn't dark on a desk with the other overlap rule" {

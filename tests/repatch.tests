@@ -43,9 +43,9 @@ test "an excerpt swaps, shares and cuts, and its changes are in the target's num
   patch = "1, 2 > 2, 1\n501-504 > 11\n600 > CUT"
   expect repatch(tour_show, patch, tour, studio, Excerpt { first: 2 }) == """
     cue 2
+      1-24 @ 0
       2-4 @ 80
       11 @ 30
-      1-24 @ 0
     cue 3
       11 @ 0
 

@@ -1,14 +1,14 @@
 // Writes cues in the format that reader.stet reads.
 
 import ../core/meaning {
-  ascends, ends_in_zero, numbers_rise, order_before_zero_is_ignored, order_is_ignored, stated_level,
+  a_first_zero_never_wins, ascends, numbers_rise, opens_with_zero, order_is_ignored, stated_level,
 }
 import ../core/show { Channel, Cue, Heading, Overlap, Setting }
 import ./line { is_one_line }
 
-// Gives each level of a cue one line, brightest first.
+// Gives each level of a cue one line.
 pub fn write_cues(cues: [Cue]) -> Text {
-  proved require every cue in cues { ascends(cue.settings) or ends_in_zero(cue.settings) }
+  proved require every cue in cues { ascends(cue.settings) or opens_with_zero(cue.settings) }
 
   // The reader would refuse or misread any other headings.
   proved require numbers_rise(cues)
@@ -18,7 +18,7 @@ pub fn write_cues(cues: [Cue]) -> Text {
   for cue in cues {
     write_heading(edit text, cue.heading)
 
-    settings = brightest_first(cue.settings)
+    settings = in_written_order(cue.settings)
     for alike in settings.chunks_by(setting => setting.level) {
       text.add("  ")
       write_selection(edit text, alike)
@@ -40,22 +40,27 @@ pub spec fn is_writable(heading: Heading) -> Bool {
 // Writes a cue number or a time with no more places than it needs.
 pub fn decimal_text<D: Decimal>(number: D) -> Text { number.text().without_trailing_zeros() }
 
-// If a channel were named twice, this could change which of its levels is the latest. A closing
-// zero is safe, since it stays last.
-fn brightest_first(settings: [Setting]) -> List<Setting> {
-  proved require ascends(settings) or ends_in_zero(settings)
+// The brightest come first, except that a zero stays ahead of lit channels that it also names.
+// After them, it would put them out on a desk where the latest level wins.
+fn in_written_order(settings: [Setting]) -> List<Setting> {
+  proved require ascends(settings) or opens_with_zero(settings)
   claim every channel: Channel, overlap: Overlap {
     stated_level(result, overlap, channel) == stated_level(settings, overlap, channel)
   } by {
     if ascends(settings) {
       order_is_ignored(settings, result, overlap, channel)
     } else {
-      order_before_zero_is_ignored(settings, result, overlap, channel)
+      order_is_ignored(settings[1..], result[1..], overlap, channel)
+      a_first_zero_never_wins(settings, overlap, channel)
+      a_first_zero_never_wins(result, overlap, channel)
     }
   }
 
+  claim if opens_with_zero(settings) { result[0] == settings[0] }
+
+  zero_leads = settings is [first, second, ..] and first.level == 0 and first.last >= second.first
   var sorted = copy settings
-  sorted.sort_by_int(setting => -Int(setting.level))
+  sorted[if zero_leads { 1 } else { 0 }..].sort_by_int(setting => -Int(setting.level))
   sorted
 }
 

@@ -6,6 +6,11 @@ test "channels at one level share a line" {
   expect write_cues(cues) == "cue 10.5 fade 2\n  8-9 @ 100\n  1-3,5 @ 50\n  4 @ 0\ncue 20\n"
 }
 
+test "a zero that covers the lit channels stays ahead of them" {
+  cues = cues_in("cue 1\n1-9 @ 0\n1-3 @ 50\n9 @ full", 9)
+  expect write_cues(cues) == "cue 1\n  1-9 @ 0\n  9 @ 100\n  1-3 @ 50\n"
+}
+
 type Thousandths = Int where it >= 0
 
 // The reader gives no other labels.
@@ -20,8 +25,10 @@ test "what's written reads back the same" (
 ) {
   fade = times.map(((up, down)) => Fade { up: Seconds.units(up), down: Seconds.units(down) })
   heading = Heading { number: CueNumber.units(number), fade, label }
+  zeros = if settings is [a, b, ..] and a.level == 0 and b.first <= a.last { 1 } else { 0 }
+  in_order = settings[..zeros] + settings[zeros..].sorted_by(setting => 100 - setting.level)
   expect cues_in(write_cues([Cue { heading, settings }]), u32.max_value())
-    == [Cue { heading, settings: settings.sorted_by(setting => 100 - setting.level) }]
+    == [Cue { heading, settings: in_order }]
 }
 
 fn cue_of(number: Int, settings: [Setting]) -> Cue {

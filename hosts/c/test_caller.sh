@@ -53,20 +53,20 @@ cue 2.5 fade 1/4.5
 cue 3 "Blackout"
 END
 
-# The latest level wins on this desk, so its zeros have to go around the lit channel.
+# The opening zeros come first, whether the latest or the highest level wins.
 prints $desks house touring $tour 2.5 <<END
 cue 2.5 fade 1/4.5
+  1-24 @ 0
   20 @ 100
-  1-19,21-24 @ 0
 cue 3 "Blackout"
   20 @ 0
 END
 
 prints $desks house studio $tour 1 1 <<END
 cue 1 fade 3 "Dawn"
+  1-12 @ 0
   1-6 @ 80
   7-8,12 @ 30
-  1-12 @ 0
 END
 
 prints $desks house touring /dev/null </dev/null
@@ -76,15 +76,15 @@ printf 'big\tchanges latest 4294967295\r\nbig2 scenes highest 70000 # Spare\n' >
 printf 'cue 1\n70000 @ 50\n' >"$work/show"
 prints "$work/desks" big2 big "$work/show" <<END
 cue 1
+  1-4294967295 @ 0
   70000 @ 50
-  1-69999,70001-4294967295 @ 0
 END
 
 echo "big3 changes highest 4294967295" >>"$work/desks"
 prints "$work/desks" big2 big3 "$work/show" <<END
 cue 1
-  70000 @ 50
   1-4294967295 @ 0
+  70000 @ 50
 END
 
 # Profiles may come from a pipe, which can be read only once.
@@ -165,6 +165,15 @@ cue 3
 END
 
 # The options go with an excerpt, and in either order. A patch may be a pipe.
+answers --patch $patch $desks arena touring $wide 2 <<END
+cue 2
+  1-24 @ 0
+  20,22 @ 100
+  1,3-4 @ 80
+  11-14 @ 30
+cue 3
+  11-14,20,22 @ 0
+END
 answers --unplaced $desks arena house $wide 3 </dev/null
 printf 'cue 3\n  1,3-4 @ 80\n' | answers --patch $patch $desks arena house $wide 3 3
 echo '501-504 > 4-7' >"$work/patch"
