@@ -205,6 +205,13 @@ refuses 2 "$usage" --patch
 refuses 2 "$usage" --patch $desks arena house $wide
 refuses 2 "--unplaced isn't a cue number" $desks arena house $wide --unplaced
 
+# One pipe can't be two files, since the second would be empty.
+twice="one pipe can't be read twice"
+cat $patch | refuses 2 "$twice: /dev/stdin is the patch, and /dev/stdin is the show" \
+  --unplaced --patch /dev/stdin $desks arena house /dev/stdin
+cat $desks | refuses 2 "$twice: /dev/stdin is the profiles, and /dev/stdin is the patch" \
+  --patch /dev/stdin /dev/stdin touring house $tour
+
 # A full disk mustn't pass for a finished file.
 if [ -w /dev/full ]; then
   status=0
