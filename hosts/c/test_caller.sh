@@ -33,7 +33,7 @@ refuses() {
   wanted=$1 message=$2
   shift 2
   status=0
-  "$program" "$@" >"$work/out" 2>"$work/error" || status=$?
+  timeout 20 "$program" "$@" >"$work/out" 2>"$work/error" || status=$?
   echo "$wanted $message" >"$work/wanted"
   echo "$status $(cat "$work/error")" | diff "$work/wanted" -
   diff /dev/null "$work/out"
@@ -211,6 +211,51 @@ cat $patch | refuses 2 "$twice: /dev/stdin is the patch, and /dev/stdin is the s
   --unplaced --patch /dev/stdin $desks arena house /dev/stdin
 cat $desks | refuses 2 "$twice: /dev/stdin is the profiles, and /dev/stdin is the patch" \
   --patch /dev/stdin /dev/stdin touring house $tour
+
+# Expects two names for one pipe to be refused, whichever files they're given as.
+refuses_as_any_two() {
+  for option in "" --unplaced; do
+    refuses 2 "$twice: $1 is the patch, and $2 is the show" $option --patch "$1" $desks arena house "$2"
+    for other in "" "--patch $patch"; do
+      refuses 2 "$twice: $1 is the profiles, and $2 is the show" $option $other "$1" arena house "$2"
+    done
+    for show in $wide "$1" "$work/none"; do
+      refuses 2 "$twice: $1 is the profiles, and $2 is the patch" $option --patch "$2" "$1" arena house "$show"
+    done
+  done
+}
+
+ln -s /dev/stdin "$work/input"
+for one in /dev/stdin /dev/fd/0 /dev/fd/3 "$work/input"; do
+  for two in /dev/stdin /dev/fd/0 /dev/fd/3 "$work/input"; do
+    cat $desks | refuses_as_any_two "$one" "$two" 3<&0
+  done
+done
+
+# Nothing writes to this pipe, so opening it would hang.
+mkfifo "$work/pipe"
+ln "$work/pipe" "$work/link"
+ln -s pipe "$work/symlink"
+for name in pipe ./pipe link symlink; do
+  refuses_as_any_two "$work/pipe" "$work/$name"
+done
+
+# Each file may have a pipe of its own, with or without a name.
+printf 'cue 3\n  1,3-4 @ 80\n' >"$work/last_cue"
+cat $desks | { cat $patch | { cat $wide | "$program" --patch /dev/fd/4 /dev/fd/3 arena house /dev/stdin 3; } 4<&0; } 3<&0 >"$work/out"
+diff "$work/last_cue" "$work/out"
+mkfifo "$work/other_pipe"
+timeout 20 cp $patch "$work/pipe" &
+timeout 20 cp $wide "$work/other_pipe" &
+answers --patch "$work/pipe" $desks arena house "$work/other_pipe" 3 <"$work/last_cue"
+wait
+
+# An ordinary file or the null device can be read twice.
+echo '# To come' >"$work/blank"
+for file in "$work/blank" /dev/null /dev/stdin; do
+  answers --patch "$file" $desks arena house "$file" </dev/null
+  answers --unplaced --patch "$file" $desks arena house "$file" </dev/null
+done
 
 # A full disk mustn't pass for a finished file.
 if [ -w /dev/full ]; then
