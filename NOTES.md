@@ -40,4 +40,6 @@ None.
   shares channel 5, and `1-3 > 5, 5` is refused.
 - A source channel that's named twice is reported at the channel or range that names it again. Counts
   that don't match are reported at the line's first target.
+- One pipe that's given for two files is reported before any file is opened, so ahead of a file that's
+  missing or bad. A terminal isn't a pipe, and may be named twice.
 - Only the arguments before the profiles can be options, and only if they begin with `--`.

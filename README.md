@@ -22,6 +22,8 @@ That converts cues 2.5 to 3 from the `touring` desk to the `house` desk, and pri
 Leave out the last number to go on to the end, or both for the whole show. demo/desks.txt has the
 desks' profiles. Any file may be a pipe, begin with a UTF-8 byte order mark, and end its lines with
 LF, CR LF or CR. The program exits with 1 if it refuses a file, and 2 if its arguments are wrong.
+They're wrong if two of the files are the same pipe, even under different names, since one pipe can't
+be read twice.
 
 ## Cue files
 

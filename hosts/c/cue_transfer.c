@@ -5,6 +5,7 @@
 #include <stdio.h>
 #include <stdlib.h>
 #include <string.h>
+#include <sys/stat.h>
 
 #include "cues.h"
 
@@ -39,6 +40,25 @@ static cues_Bytes read_file(const char *path) {
   if (ferror(file)) quit(REFUSED, "%s: %s", path, strerror(errno));
   fclose(file);
   return (cues_Bytes){data, size};
+}
+
+// It opens neither, since a named pipe would wait for a writer. A path that can't be reached is left
+// for read_file to report.
+static bool is_same_pipe(const char *path, const char *other_path) {
+  struct stat file, other;
+  return stat(path, &file) == 0 && stat(other_path, &other) == 0 && S_ISFIFO(file.st_mode) &&
+         file.st_dev == other.st_dev && file.st_ino == other.st_ino;
+}
+
+// The first file would take all that's in the pipe, and the second would pass for an empty one.
+// `patch` is NULL if there's none.
+static void refuse_shared_pipe(const char *profiles, const char *patch, const char *show) {
+  const struct { const char *role, *path; } files[] = {{"profiles", profiles}, {"patch", patch}, {"show", show}};
+  for (size_t later = 1; later < sizeof files / sizeof *files; later++)
+    for (size_t at = 0; at < later; at++)
+      if (files[at].path && files[later].path && is_same_pipe(files[at].path, files[later].path))
+        quit(BAD_USAGE, "one pipe can't be read twice: %s is the %s, and %s is the %s", files[at].path,
+             files[at].role, files[later].path, files[later].role);
 }
 
 // Takes `prefix` off the front of `text`, if it's there.
@@ -152,6 +172,7 @@ int main(int argc, char **argv) {
   cues_Excerpt excerpt = {0};
   if (count > 4) excerpt.first = cue_argument(arguments[4]);
   if (count > 5) excerpt.last = cue_argument(arguments[5]);
+  refuse_shared_pipe(arguments[0], options.patch_path, arguments[3]);
 
   cues_Bytes profiles = read_file(arguments[0]);
   cues_Desk source = find_desk(arguments[0], profiles, arguments[1]);
