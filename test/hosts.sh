@@ -5,12 +5,17 @@ set -eu
 stet build --lib c cues.stet -o dist/c
 
 compile() {
-  cc -O2 -Wall -Wextra -Werror -iquote dist/c "$1" \
-    dist/c/cues_rt.c dist/c/cues_try.c dist/c/libcues.a -pthread -o "$2"
+  name=$1
+  shift
+  cc -O2 -Wall -Wextra -Werror -iquote dist/c "$@" \
+    dist/c/cues_rt.c dist/c/cues_try.c dist/c/libcues.a -pthread -o "dist/$name"
 }
 
-compile hosts/c/cue_transfer.c dist/cue-transfer
+compile cue-transfer hosts/c/cue_transfer.c
 sh hosts/c/test_caller.sh dist/cue-transfer
 
-compile hosts/c/test_library.c dist/test-library
+compile test-library hosts/c/test_library.c
 dist/test-library
+
+compile metered-transfer hosts/c/cue_transfer.c hosts/c/test_meter.c
+sh hosts/c/test_memory.sh dist/metered-transfer
