@@ -17,5 +17,7 @@ sh hosts/c/test_caller.sh dist/cue-transfer
 compile test-library hosts/c/test_library.c
 dist/test-library
 
+sed -n '/^```c$/,/^```$/p' README.md | sed '/^```/d' >dist/example.c
+compile metered-example dist/example.c hosts/c/test_meter.c
 compile metered-transfer hosts/c/cue_transfer.c hosts/c/test_meter.c
-sh hosts/c/test_memory.sh dist/metered-transfer
+sh hosts/c/test_memory.sh dist/metered-transfer dist/metered-example

@@ -1,8 +1,8 @@
 #!/bin/sh
-# Tests that running out of memory keeps none. It's given the path of a cue-transfer program that was
-# linked with test_meter.c, and runs in the package's folder.
+# Tests that running out of memory keeps none. It's given the paths of cue-transfer and of README.md's
+# example, both linked with test_meter.c, and runs in the package's folder.
 set -eu
-program=$1
+program=$1 example=$2
 work=$(mktemp -d)
 trap 'rm -r "$work"' EXIT
 
@@ -12,6 +12,39 @@ outcome() {
   "$@" 2>&1 || status=$?
   echo "status $status"
 }
+
+# Runs out of memory at each request in turn, until the command ends with the status that's given.
+# Each time it has to say so, exit with 1, write no cues and keep nothing.
+gives_back() {
+  wanted=$1
+  shift
+  whole=$(outcome "$@")
+  case $whole in
+    *"still holds"*) echo "$*: $whole" && exit 1 ;;
+    *"status $wanted") ;;
+    *) echo "$*: $whole" && exit 1 ;;
+  esac
+
+  requests=0
+  while short=$(outcome env MAX_REQUESTS=$requests "$@") && [ "$short" != "$whole" ]; do
+    echo "$short" | sed '1s/^[^ ]*: //' >"$work/out"
+    printf 'Memory\nstatus 1\n' | diff - "$work/out"
+    requests=$((requests + 1))
+  done
+  [ $requests -gt 0 ]
+}
+
+gives_back 0 "$example"
+
+desks=demo/desks.txt
+wide=demo/wide.cues
+echo '1 > 25' >"$work/patch"
+for option in "" --unplaced; do
+  gives_back 0 "$program" $option $desks house touring demo/tour.cues
+  gives_back 0 "$program" $option --patch demo/house.patch $desks arena touring $wide 2
+  gives_back 1 "$program" $option --patch "$work/patch" $desks arena house $wide
+  gives_back 1 "$program" $option $desks arena house $wide 4
+done
 
 # This show is 127 KB, and needs over 500 MB.
 echo "big changes latest 32768" >"$work/desks"

@@ -1,5 +1,6 @@
 // Link this into a host to ration the library's memory, and to report any that's kept at the end.
-// MAX_BYTES, in the environment, is how much the library may hold at once.
+// MAX_BYTES, in the environment, is how much the library may hold at once, and MAX_REQUESTS is how
+// many times it may ask.
 #include <stdio.h>
 #include <stdlib.h>
 #include <string.h>
@@ -11,12 +12,13 @@ typedef union {
   max_align_t alignment;
 } Header;
 
-static size_t held, max_bytes;
+static size_t held, max_bytes, requests_left;
 
 static void *resize(void *block, size_t size) {
   Header *header = block ? (Header *)block - 1 : NULL;
   size_t others = held - (header ? header->size : 0);
-  if (size > max_bytes - others) return NULL;
+  if (requests_left == 0 || size > max_bytes - others) return NULL;
+  requests_left--;
   header = realloc(header, sizeof *header + size);
   if (!header) return NULL;
   header->size = size;
@@ -46,6 +48,7 @@ static size_t limit(const char *name) {
 __attribute__((constructor)) static void start(void) {
   static const cues_Allocator METER = {allocate, allocate_zeros, resize, release};
   max_bytes = limit("MAX_BYTES");
+  requests_left = limit("MAX_REQUESTS");
   cues_use_allocator(&METER);
 }
 
