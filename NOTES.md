@@ -18,6 +18,8 @@ None.
    channel with no place.
 8. What's written never depends on the target desk's overlap rule, and plays the same under either
    rule, whatever was on stage.
+9. A call that runs out of memory, made as README.md says, leaves the host able to convert what it
+   could before.
 
 ## Other rules
 - The stage is dark before a file's first cue.

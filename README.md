@@ -127,36 +127,61 @@ channels and ranges, but no groups. Blanks, comments, case and line ends are as 
 #include <string.h>
 #include "cues.h"
 
+// Writes the converted cues to `out`, or else says why it can't. It keeps no memory either way.
+static bool write_converted(FILE *out, cues_Bytes text, const cues_Desk *source, const cues_Desk *target,
+                            const cues_Excerpt *excerpt) {
+  cues_Heap heap = {0};
+  cues_TextOrProblem result;
+  cues_Text message;
+  bool has_returned = cues_try_convert(&heap, text, source, target, excerpt, &result) == cues_RETURNED;
+  bool is_ok = has_returned && result.kind == cues_TextOrProblem_ok;
+  if (is_ok)
+    fwrite(result.ok.data, 1, result.ok.size, out);
+  else if (has_returned && cues_try_Problem_message(&heap, &result.failed, &message) == cues_RETURNED)
+    fprintf(stderr, "%.*s\n", (int)message.size, message.data);
+  else
+    fprintf(stderr, "%s\n", cues_stopped());
+  cues_free_heap(&heap);
+  return is_ok;
+}
+
 int main(void) {
   const char *file = "cue 1\n1-4 @ 50\ncue 2\n2 @ 0\n";
   cues_Bytes text = {(const uint8_t *)file, strlen(file)};
   cues_Desk source = {.storage = cues_Storage_changes, .overlap = cues_Overlap_latest, .channels = 24};
   cues_Desk target = {.storage = cues_Storage_scenes, .overlap = cues_Overlap_highest, .channels = 24};
   cues_Excerpt whole_show = {0};
-
-  cues_TextOrProblem result = cues_convert(text, &source, &target, &whole_show);
-  bool is_ok = result.kind == cues_TextOrProblem_ok;
-  cues_Text output = is_ok ? result.ok : cues_Problem_message(&result.failed);
-  fwrite(output.data, 1, output.size, is_ok ? stdout : stderr);
-  cues_drop_Text(&output);
-  return !is_ok;
+  return !write_converted(stdout, text, &source, &target, &whole_show);
 }
 ```
 
 | Function | What it returns |
 |-|-|
-| `cues_convert` | The converted file or excerpt. Free it with `cues_drop_Text`. |
+| `cues_convert` | The converted file or excerpt. |
 | `cues_repatch` | The same, with a patch's text after the file's. The patch may be empty. |
-| `cues_list_unplaced` | For the same arguments, the lit channels with no place, as in `4,501-504`, with no line end. Free it with `cues_drop_Text`. |
+| `cues_list_unplaced` | For the same arguments, the lit channels with no place, as in `4,501-504`, with no line end. |
 | `cues_check_patch` | The problem with a patch, if it has one, without a show. |
-| `cues_read_scenes` | For each cue, the levels that it states, zeros included, and the channels that are then lit. Free them with `cues_drop_SceneList`. |
+| `cues_read_scenes` | For each cue, the levels that it states, zeros included, and the channels that are then lit. |
 | `cues_parse_cue_number` | A cue number for an excerpt. In C, cue numbers and seconds are in thousandths. |
-| `cues_Problem_message` | Why a file was refused. Free it with `cues_drop_Text`. |
+| `cues_Problem_message` | Why a file was refused. |
 
-The library keeps no state, and opens no files. A call aborts the process if memory or stack runs out,
-or if a profile is invalid, such as one with no channels. To get a status instead, call
-its `cues_try_` form, as hosts/c/cue_transfer.c does. Stet asks that a calling thread have just over
-1 MB of stack. In practice 128 KB is enough for a very large cue, and 64 KB isn't.
+The library keeps no state, and opens no files. Each function has a `cues_try_` form, which returns a
+status, such as `cues_OUT_OF_MEMORY`, if memory or stack runs out, or if a profile is invalid, such as
+one with no channels. To get the memory back and carry on, a host has to do as the example and
+hosts/c/cue_transfer.c do:
+
+1. **Give each conversion a new, zeroed `cues_Heap`, and never `NULL`.** With `NULL`, a call that runs
+   out keeps all that it took, for good. With a heap it frees all that's in the heap, earlier results
+   too, and that heap takes no more calls. To cap the memory, set the heap's `limit`, in bytes.
+2. **Read the result only if the status is `cues_RETURNED`.** Otherwise `cues_stopped()` says why.
+3. **Call `cues_free_heap` when you've finished with the result,** whatever the status was. That frees
+   the result too, so copy what you want to keep, and don't pass it to a `cues_drop_` function.
+
+The plain forms in the table abort the process where those would return a status. They have no heap, so
+free their results with `cues_drop_Text` or `cues_drop_SceneList`.
+
+Stet asks that a calling thread have just over 1 MB of stack. In practice 128 KB is enough for a very
+large cue, and 64 KB isn't.
 
 ## What's proved, and what's tested
 
@@ -234,8 +259,11 @@ These are only tested:
 - That naming a group doesn't copy it. The tests name large groups thousands of times, in no more
   memory than 50 times the file's size, but each of their cues lights just one range. Memory also grows
   with the result, so a 127 KB file that sets a scattered group in every cue can take 555 MB.
-- The C program and its profiles. It always converts with `cues_repatch`, with an empty patch if it's
-  given none.
+- That a call which runs out of memory gives it all back. The tests run the example above and the C
+  program out of memory at each request in turn. They also convert 100 cues of that 127 KB file in
+  300 MB, before and after the whole of it runs out.
+- The C program, its arguments and its profiles. It always converts with `cues_repatch`, with an empty
+  patch if it's given none.
 
 The tests compare conversions, patches, unplaced channels and scenes with a lamp-by-lamp model, on
 small generated shows and on shows with dozens of large groups. From C, they take 1,000 cues on 32,768

@@ -20,4 +20,5 @@ dist/test-library
 sed -n '/^```c$/,/^```$/p' README.md | sed '/^```/d' >dist/example.c
 compile metered-example dist/example.c hosts/c/test_meter.c
 compile metered-transfer hosts/c/cue_transfer.c hosts/c/test_meter.c
-sh hosts/c/test_memory.sh dist/metered-transfer dist/metered-example
+compile metered-host -iquote dist hosts/c/test_host.c hosts/c/test_meter.c
+sh hosts/c/test_memory.sh dist/metered-transfer dist/metered-example dist/metered-host

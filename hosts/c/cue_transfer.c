@@ -147,18 +147,31 @@ static int parse_options(int argc, char **argv, Options *options) {
   return at;
 }
 
+// A plain call would abort the process if memory ran out, and a cues_try_ call with no heap would
+// keep what it had taken. So each call that allocates gets a heap of its own, which holds its result.
+static void expect_returned(const char *path, cues_Heap *heap, cues_TryStatus status) {
+  if (status == cues_RETURNED) return;
+  cues_free_heap(heap);
+  quit(REFUSED, "%s: %s", path, cues_stopped());
+}
+
 __attribute__((noreturn)) static void refuse(const char *path, const cues_Problem *problem) {
-  cues_Text message = cues_Problem_message(problem);
-  quit(REFUSED, "%s: %.*s", path, (int)message.size, message.data);
+  cues_Heap heap = {0};
+  cues_Text message;
+  expect_returned(path, &heap, cues_try_Problem_message(&heap, problem, &message));
+  fprintf(stderr, "%s: %.*s\n", path, (int)message.size, message.data);
+  cues_free_heap(&heap);
+  exit(REFUSED);
 }
 
 // Refuses a bad patch now, since the show may be missing, or a pipe that's slow to end. The caller
 // frees the result's data.
 static cues_Bytes read_patch(const char *path, const cues_Desk *source, const cues_Desk *target) {
   cues_Bytes patch = read_file(path);
+  cues_Heap heap = {0};
   cues_ProblemOrNone problem;
-  if (cues_try_check_patch(NULL, patch, source, target, &problem) != cues_RETURNED)
-    quit(REFUSED, "%s: %s", path, cues_stopped());
+  expect_returned(path, &heap, cues_try_check_patch(&heap, patch, source, target, &problem));
+  cues_free_heap(&heap);  // A Problem owns no memory, so it outlasts this.
   if (problem.is_some) refuse(path, &problem.value);
   return patch;
 }
@@ -185,21 +198,24 @@ int main(int argc, char **argv) {
   const char *path = arguments[3];
   cues_Bytes text = read_file(path);
 
-  // The plain calls would abort the process if memory ran out.
+  cues_Heap heap = {0};
   cues_TextOrProblem result;
   cues_TryStatus status = options.lists_unplaced
-                              ? cues_try_list_unplaced(NULL, text, patch, &source, &target, &excerpt, &result)
-                              : cues_try_repatch(NULL, text, patch, &source, &target, &excerpt, &result);
-  if (status != cues_RETURNED) quit(REFUSED, "%s: %s", path, cues_stopped());
+                              ? cues_try_list_unplaced(&heap, text, patch, &source, &target, &excerpt, &result)
+                              : cues_try_repatch(&heap, text, patch, &source, &target, &excerpt, &result);
+  expect_returned(path, &heap, status);
   free((void *)text.data);
   free((void *)patch.data);
-  if (result.kind == cues_TextOrProblem_failed) refuse(path, &result.failed);
+  if (result.kind == cues_TextOrProblem_failed) {
+    cues_free_heap(&heap);
+    refuse(path, &result.failed);
+  }
 
   if (result.ok.size > 0) {
     fwrite(result.ok.data, 1, result.ok.size, stdout);
     if (options.lists_unplaced) putchar('\n');
   }
   if (fflush(stdout) != 0 || ferror(stdout)) quit(REFUSED, "can't write the cues: %s", strerror(errno));
-  cues_drop_Text(&result.ok);
+  cues_free_heap(&heap);
   return 0;
 }

@@ -1,8 +1,8 @@
 #!/bin/sh
-# Tests that running out of memory keeps none. It's given the paths of cue-transfer and of README.md's
-# example, both linked with test_meter.c, and runs in the package's folder.
+# Tests that running out of memory keeps none. It's given the paths of cue-transfer, README.md's example
+# and test_host.c's program, each linked with test_meter.c. It runs in the package's folder.
 set -eu
-program=$1 example=$2
+program=$1 example=$2 host=$3
 work=$(mktemp -d)
 trap 'rm -r "$work"' EXIT
 
@@ -54,3 +54,7 @@ echo "big changes latest 32768" >"$work/desks"
 } >"$work/show"
 outcome env MAX_BYTES=300000000 "$program" "$work/desks" big big "$work/show" >"$work/out"
 printf '%s: Memory\nstatus 1\n' "$work/show" | diff - "$work/out"
+
+# A host that runs out on it can still convert its first 100 cues.
+outcome env MAX_BYTES=300000000 "$host" <"$work/show" >"$work/out"
+printf 'Memory\nstatus 0\n' | diff - "$work/out"
