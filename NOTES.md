@@ -32,7 +32,7 @@ None.
   out as long as it's dark in every cue that's written.
 - A downward range, such as 21-3, is refused. So is a group that names another group, or that's
   named `cue` or `group`.
-- A label can't hold a quote or a line break.
+- A label can't hold a line break.
 - A file with no cues converts to an empty file.
 - The opening zeros cover the whole desk even if only one channel is dark.
 - After the first cue, a level that changes nothing isn't written for a desk that stores changes. So

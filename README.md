@@ -114,6 +114,10 @@ channels and ranges, but no groups. Blanks, comments, case and line ends are as 
 
 - A cue file or a patch that's cut short isn't noticed. `1-24 @ 100` that has lost its last byte is
   read as 10.
+- A profile is taken as it reads, so one that's cut short isn't noticed either. If demo/desks.txt loses
+  its last two bytes, `arena` has 60 channels, and an excerpt for it leaves 61-600 as they were.
+- A label ends at its second quote, and a comment after it may hold anything. So
+  `cue 1 "Spot 6" #2 up"` is written as `cue 1 "Spot 6"`, with no warning.
 - Restated levels aren't passed on. After the first cue, a desk that stores changes isn't given a level
   that changes nothing, even a deliberate zero.
 - Only LF, CR LF and CR end a line. What follows a U+2028 or a form feed in a comment is still comment.

@@ -86,6 +86,11 @@ test "a file with no cues converts to none" {
   expect convert("# To come\n", scene_desk, change_desk) == ""
 }
 
+test "a label ends at its second quote, and a comment after it may hold anything" {
+  expect convert(`cue 1 "Spot 6" #2 up"`, change_desk, scene_desk) == "cue 1 \"Spot 6\"\n"
+  expect convert(`cue 1 "Dawn" # the 6" spot`, change_desk, scene_desk) == "cue 1 \"Dawn\"\n"
+}
+
 test "each refusal says what's wrong" {
   expect refusal("cue 1\n  25 @ 50", scene_desk, Excerpt {})
     == "line 2, column 3: the source desk has no such channel"

@@ -146,6 +146,10 @@ for at in $(seq 0 "$(wc -c <$desks)"); do
   refuses 1 "$work/desks: expected plain text, with no zero bytes" "$work/desks" touring house $tour
 done
 
+# A profile is taken as it reads. Without the last two bytes, the arena has 60 channels.
+dd if=$desks of="$work/desks" bs=1 count=$(($(wc -c <$desks) - 2)) 2>/dev/null
+printf 'cue 3 "Blackout"\n  1-60 @ 0\n' | prints "$work/desks" touring arena $tour 3
+
 # README.md's repatch, from start to end.
 wide=demo/wide.cues
 patch=demo/house.patch
