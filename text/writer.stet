@@ -52,6 +52,8 @@ fn in_written_order(settings: [Setting]) -> List<Setting> {
     } else {
       order_is_ignored(settings[1..], result[1..], overlap, channel)
       a_first_zero_never_wins(settings, overlap, channel)
+
+      // The result begins with the same zero.
       a_first_zero_never_wins(result, overlap, channel)
     }
   }
