@@ -261,6 +261,25 @@ for file in "$work/blank" /dev/null /dev/stdin; do
   answers --unplaced --patch "$file" $desks arena house "$file" </dev/null
 done
 
+# Only the profiles of the desks that are used are checked, and their names keep their case.
+printf 'a scenes highest 24\nspare broken\nspare scenes latest 6\n' >"$work/desks"
+echo 'cue 3 "Blackout"' | prints "$work/desks" a a $tour 3 3
+refuses 1 "$work/desks: line 2: expected NAME scenes|changes highest|latest CHANNELS" "$work/desks" a spare $tour
+refuses 1 "$work/desks: no desk is named A" "$work/desks" A a $tour
+
+# An excerpt's ends are cue numbers as a file would have them, and have to be cues of the show, in order.
+printf 'cue 0 fade 0 ""\n007 @ 050\ncue 0.50 fade 0/2.50\n' >"$work/show"
+printf 'cue 0.5 fade 0/2.5\n  7 @ 50\n' | prints $desks touring house "$work/show" 00.500
+refuses 1 "$tour: the show has no cue 9" $desks touring house $tour 9 2
+refuses 1 "$tour: the show has no cue 2" $desks touring house $tour 3 2
+refuses 1 "$tour: the excerpt's last cue comes before its first" $desks touring house $tour 3 2.5
+
+# A target that's listed twice is shared, which --unplaced doesn't check.
+printf 'cue 1\n1-2 @ 40\ncue 2\n2 @ 60\n' >"$work/show"
+echo '1-2 > 5, 5' >"$work/patch"
+refuses 1 "$work/show: cue 2 gives target channel 5 two levels" --patch "$work/patch" $desks touring house "$work/show"
+answers --unplaced --patch "$work/patch" $desks touring house "$work/show" </dev/null
+
 # A full disk mustn't pass for a finished file.
 if [ -w /dev/full ]; then
   status=0
