@@ -5,12 +5,14 @@
 must only panic explicitly
 
 import ./core/command { Command }
+import ./core/ever_lit { ever_lit }
 import ./core/meaning { level_in_show, stated_level }
 import ./core/patch { Patch }
+import ./core/scene { Scene, reconstruct, shows }
 import ./core/show { Channel, Cue, CueNumber, Desk }
 import ./core/transfer {
-  Refusal, Scene, can_patch, ever_lit, is_earliest, is_faithful, is_lost,
-  later_cues_keep_the_earliest, lights_above, patched_level, reconstruct, shows, transfer,
+  Refusal, can_patch, is_earliest, is_faithful, is_lost, later_cues_keep_the_earliest, lights_above,
+  patched_level, transfer,
 }
 import ./text/line { BadLine }
 import ./text/patch_reader { read_patch }

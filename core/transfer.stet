@@ -1,41 +1,14 @@
-// Reconstructs what each cue puts on stage, and stores that as another desk would.
+// Stores what each cue puts on stage as another desk would.
 
 import ./command { Command, settle }
 import ./levels { Levels }
 import ./meaning { ascends, if_lit, level_after, level_in_show, opens_with_zero, stated_level }
 import ./patch { Misfit, Patch }
-import ./show { Channel, Cue, CueNumber, Desk, Heading, Level, Overlap, Setting, Storage }
+import ./scene { holds, play }
+import ./show { Channel, Cue, CueNumber, Desk, Level, Overlap, Setting }
 
 // Why a cue can't be written for the target desk.
 pub data Refusal { cue: CueNumber, misfit: Misfit }
-
-// What one cue says, and what it puts on stage. Both lists ascend, and name no channel twice.
-pub data Scene {
-  heading: Heading,
-  // The channels that the cue mentions, with overlaps settled. A deliberate zero is here.
-  stated: List<Setting>,
-  // The channels that are above zero once the cue has run.
-  lit: List<Setting>,
-}
-
-// Plays the cues on `desk`, from a dark stage.
-pub fn reconstruct(cues: [Cue<Command>], desk: Desk) -> List<Scene> {
-  claim result.size == cues.size
-  claim every at in 0..cues.size { shows(result[at], cues, at, desk) }
-
-  var scenes = List<Scene>(), scene = Levels.new()
-  for at, cue in cues {
-    invariant scenes.size == at
-    invariant holds(scene, cues, at - 1, desk)
-    invariant every done in 0..at { shows(scenes[done], cues, done, desk) }
-
-    stated = settle(cue.settings, desk.overlap)
-    scene = play(scene, stated, desk.storage)
-    scenes.push(Scene { heading: cue.heading, stated: stated.settings(), lit: scene.settings() })
-  }
-
-  scenes
-}
 
 // Returns cues that look on `target` as those from `start` on do on `source`. The cues before
 // `start` are only played, for the levels that they leave behind.
@@ -105,70 +78,6 @@ pub fn transfer(
   }
 
   written
-}
-
-// Returns the channels that any cue from `start` on lights, all at one level.
-pub fn ever_lit(cues: [Cue<Command>], start: Size, desk: Desk) -> Levels {
-  require start <= cues.size
-  claim every channel: Channel {
-    result.get(channel)
-      == if any at in start..cues.size { level_in_show(cues, at, desk, channel) > 0 } {
-        100
-      } else {
-        none
-      }
-  }
-
-  if start == cues.size { return Levels.new() }
-
-  var opening = Levels.new()
-  for at, cue in cues[..=start] {
-    invariant holds(opening, cues, at - 1, desk)
-
-    opening = play(opening, settle(cue.settings, desk.overlap), desk.storage)
-  }
-
-  prove every channel: Channel {
-    (any at in start..cues.size { level_in_show(cues, at, desk, channel) > 0 })
-      == (level_in_show(cues, start, desk, channel) > 0
-        or raises(cues[start + 1..], desk.overlap, channel))
-  } by {
-    lit_later_if_raised(cues, start, cues.size, desk, channel)
-  }
-
-  opening.merge(raised_by(cues[start + 1..], desk.overlap), either_lit)
-}
-
-// It merges halves, since adding one cue at a time would take quadratic time on a long show that
-// lights few of its many channels at once.
-fn raised_by(cues: [Cue<Command>], overlap: Overlap) -> Levels {
-  decreases cues.size
-  claim every channel: Channel {
-    ((result.get(channel) else 0) > 0) == raises(cues, overlap, channel)
-  }
-
-  if cues.is_empty() { return Levels.new() }
-  if cues.size == 1 { return settle(cues[0].settings, overlap) }
-
-  half = cues.size / 2
-  raised_by(cues[..half], overlap).merge(raised_by(cues[half..], overlap), either_lit)
-}
-
-fn either_lit(a: Level?, b: Level?) -> Level? {
-  if (a else 0) > 0 or (b else 0) > 0 { 100 } else { none }
-}
-
-// Returns the scene that follows `before`. In a scene, only the lit channels have a level.
-fn play(before: Levels, stated: Levels, storage: Storage) -> Levels {
-  match storage {
-    :scenes => Levels.new().merge(stated, lit_level)
-    :changes => before.merge(stated, lit_level)
-  }
-}
-
-fn lit_level(kept: Level?, stated: Level?) -> Level? {
-  level = stated else return kept
-  if level > 0 { level } else { none }
 }
 
 // Sets every channel of the desk, dark ones too, so that nothing is left of an earlier scene. The
@@ -325,36 +234,7 @@ spec fn is_lowest(misfit: Misfit, cues: [Cue<Command>], at: Int, desk: Desk, pat
   }
 }
 
-// One of the cues gives the channel a level above zero.
-spec fn raises(cues: [Cue<Command>], overlap: Overlap, channel: Channel) -> Bool {
-  any cue in cues { (stated_level(cue.settings, overlap, channel) else 0) > 0 }
-}
-
-// A channel that's dark in the cue at `start` is only lit later by a cue that raises it.
-proof fn lit_later_if_raised(
-  cues: [Cue<Command>],
-  start: Size,
-  end: Size,
-  desk: Desk,
-  channel: Channel,
-) {
-  require start < end <= cues.size
-  decreases end
-  claim (any at in start..end { level_in_show(cues, at, desk, channel) > 0 })
-    == (level_in_show(cues, start, desk, channel) > 0
-      or raises(cues[start + 1..end], desk.overlap, channel))
-
-  if end > start + 1 { lit_later_if_raised(cues, start, end - 1, desk, channel) }
-}
-
-// `scene` is what the cue at position `at` puts on stage.
-spec fn holds(scene: Levels, cues: [Cue<Command>], at: Int, desk: Desk) -> Bool {
-  every channel: Channel {
-    scene.get(channel) == if_lit(level_in_show(cues, at, desk, channel))
-  }
-}
-
-// The same, in the target's numbers.
+// `scene` is what the cue at position `at` puts on stage, in the target's numbers.
 spec fn holds_patched(
   scene: Levels,
   cues: [Cue<Command>],
@@ -365,20 +245,6 @@ spec fn holds_patched(
   every to: Channel {
     scene.get(to) == if_lit(patched_level(cues, at, desk, patch, to))
   }
-}
-
-// `scene` says what the cue at position `at` states and lights.
-pub spec fn shows(scene: Scene, cues: [Cue<Command>], at: Int, desk: Desk) -> Bool {
-  0 <= at < cues.size
-    and scene.heading == cues[at].heading
-    and ascends(scene.stated)
-    and ascends(scene.lit)
-    and every channel: Channel {
-      stated_level(scene.stated, desk.overlap, channel)
-          == stated_level(cues[at].settings, desk.overlap, channel)
-        and stated_level(scene.lit, desk.overlap, channel)
-          == if_lit(level_in_show(cues, at, desk, channel))
-    }
 }
 
 spec fn fits(cue: Cue, desk: Desk) -> Bool {
