@@ -6,14 +6,15 @@ must only panic explicitly
 
 import ./core/command { Command }
 import ./core/ever_lit { ever_lit }
+import ./core/faithful { is_faithful, patched_level }
 import ./core/meaning { level_in_show, stated_level }
 import ./core/patch { Patch }
+import ./core/refusal {
+  Refusal, can_patch, is_earliest, is_lost, later_cues_keep_the_earliest, lights_above,
+}
 import ./core/scene { Scene, reconstruct, shows }
 import ./core/show { Channel, Cue, CueNumber, Desk }
-import ./core/transfer {
-  Refusal, can_patch, is_earliest, is_faithful, is_lost, later_cues_keep_the_earliest, lights_above,
-  patched_level, transfer,
-}
+import ./core/transfer { transfer }
 import ./text/line { BadLine }
 import ./text/patch_reader { read_patch }
 import ./text/reader { parse_decimal, read_cues }

@@ -2,10 +2,11 @@
 // share any mistake in them.
 
 import ./core/command { Command }
+import ./core/faithful { is_faithful }
 import ./core/meaning { level_after, level_in_show, stated_level }
 import ./core/patch { Patch }
+import ./core/refusal { can_patch, is_lost }
 import ./core/show { Channel, Cue, Desk, Level, Overlap }
-import ./core/transfer { can_patch, is_faithful, is_lost }
 
 pub proof fn highest_is_never_beaten(settings: [Command], channel: Channel) {
   claim every setting in settings {

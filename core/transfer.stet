@@ -1,14 +1,14 @@
-// Stores what each cue puts on stage as another desk would.
+// Stores what each cue puts on stage as another desk would. faithful.stet says what that promises,
+// and refusal.stet says when it can't be done.
 
 import ./command { Command, settle }
+import ./faithful { has_one_range_of_zeros, is_faithful, names_changes, patched_level }
 import ./levels { Levels }
-import ./meaning { ascends, if_lit, level_after, level_in_show, opens_with_zero, stated_level }
-import ./patch { Misfit, Patch }
+import ./meaning { if_lit, stated_level }
+import ./patch { Patch }
+import ./refusal { Refusal, can_patch, has_two_levels, is_earliest, is_lost, is_lowest }
 import ./scene { holds, play }
-import ./show { Channel, Cue, CueNumber, Desk, Level, Overlap, Setting }
-
-// Why a cue can't be written for the target desk.
-pub data Refusal { cue: CueNumber, misfit: Misfit }
+import ./show { Channel, Cue, Desk, Level, Overlap, Setting }
 
 // Returns cues that look on `target` as those from `start` on do on `source`. The cues before
 // `start` are only played, for the levels that they leave behind.
@@ -64,9 +64,9 @@ pub fn transfer(
       settings = match target.storage {
         :scenes => placed.settings()
         :changes => if at == start {
-          in_full(placed, target.channels)
+          first_cue_settings(placed, target.channels)
         } else {
-          changes(shown, placed)
+          later_cue_settings(shown, placed)
         }
       }
 
@@ -82,7 +82,7 @@ pub fn transfer(
 
 // Sets every channel of the desk, dark ones too, so that nothing is left of an earlier scene. The
 // zeros come first, where neither overlap rule lets them beat a lit level.
-fn in_full(scene: Levels, channels: Channel) -> List<Setting> {
+fn first_cue_settings(scene: Levels, channels: Channel) -> List<Setting> {
   proved require every channel: Channel { scene.get(channel) != 0 }
   proved require every channel: Channel { channel <= channels or scene.get(channel) is none }
   claim has_one_range_of_zeros(result, channels)
@@ -96,142 +96,13 @@ fn in_full(scene: Levels, channels: Channel) -> List<Setting> {
   if unlit.first() is none { scene.settings() } else { [blackout] + scene.settings() }
 }
 
-fn changes(before: Levels, after: Levels) -> List<Setting> {
+// Mentions just the channels that change, with a zero for each that goes out.
+fn later_cue_settings(before: Levels, after: Levels) -> List<Setting> {
   before.merge(after, changed_level).settings()
 }
 
 fn changed_level(before: Level?, after: Level?) -> Level? {
   if before == after { none } else { after else 0 }
-}
-
-// `written` does on `target` what the cues from `start` on do on `source`, in the patch's numbers.
-pub spec fn is_faithful(
-  written: [Cue],
-  cues: [Cue<Command>],
-  start: Int,
-  source: Desk,
-  target: Desk,
-  patch: Patch,
-) -> Bool {
-  0 <= start <= cues.size - written.size
-    and (every at in 0..written.size { written[at].heading == cues[start + at].heading })
-    // Every channel has its level in every cue, whatever was on stage before, and even if the desk
-    // is swapped for one with the other overlap rule.
-    and (every at in 0..written.size {
-      every channel: Channel, opening: Level, overlap: Overlap {
-        level_after(
-          written[..at + 1],
-          Desk { ..target, overlap },
-          channel,
-          if channel <= target.channels { opening } else { 0 },
-        ) == patched_level(cues, start + at, source, patch, channel)
-      }
-    })
-    // No cue names a channel that the target lacks. Nor does it name one twice, except in the
-    // opening zeros of a desk that stores changes.
-    and (every cue in written { fits(cue, target) })
-    and (every at in 0..written.size {
-      if at == 0 and target.storage is :changes {
-        has_one_range_of_zeros(written[at].settings, target.channels)
-      } else {
-        ascends(written[at].settings)
-      }
-    })
-    // After its first cue, a desk that stores changes is given the changes and nothing else.
-    and if target.storage is :changes {
-      every at in 1..written.size { names_changes(written[at], cues, start + at, source, patch) }
-    }
-}
-
-// The level that target channel `to` should have in the cue at position `at`. If the cue can be
-// patched, it doesn't matter which of its sources is asked.
-pub spec fn patched_level(
-  cues: [Cue<Command>],
-  at: Int,
-  desk: Desk,
-  patch: Patch,
-  to: Channel,
-) -> Level {
-  if patch.source_of(to) is some(from) { level_in_show(cues, at, desk, from) } else { 0 }
-}
-
-// The cue at position `at` lights source channel `from`, which has no place.
-pub spec fn is_lost(
-  cues: [Cue<Command>],
-  at: Int,
-  desk: Desk,
-  patch: Patch,
-  from: Channel,
-) -> Bool {
-  patch.has_no_place(from) and level_in_show(cues, at, desk, from) > 0
-}
-
-// Sources that share target channel `to` differ in the cue at position `at`.
-pub spec fn has_two_levels(
-  cues: [Cue<Command>],
-  at: Int,
-  desk: Desk,
-  patch: Patch,
-  to: Channel,
-) -> Bool {
-  any from: Channel, other: Channel {
-    patch.sends(from, to)
-      and patch.sends(other, to)
-      and level_in_show(cues, at, desk, from) != level_in_show(cues, at, desk, other)
-  }
-}
-
-pub spec fn can_patch(cues: [Cue<Command>], at: Int, desk: Desk, patch: Patch) -> Bool {
-  every channel: Channel {
-    not is_lost(cues, at, desk, patch, channel)
-      and not has_two_levels(cues, at, desk, patch, channel)
-  }
-}
-
-// `refusal` names the first cue from `start` on that can't be patched, and the channel to report.
-pub spec fn is_earliest(
-  refusal: Refusal,
-  cues: [Cue<Command>],
-  start: Int,
-  desk: Desk,
-  patch: Patch,
-) -> Bool {
-  0 <= start and any at in start..cues.size {
-    refusal.cue == cues[at].heading.number
-      and (every earlier in start..at { can_patch(cues, earlier, desk, patch) })
-      and is_lowest(refusal.misfit, cues, at, desk, patch)
-  }
-}
-
-pub proof fn later_cues_keep_the_earliest(
-  refusal: Refusal,
-  cues: [Cue<Command>],
-  start: Size,
-  end: Size,
-  desk: Desk,
-  patch: Patch,
-) {
-  require end <= cues.size and is_earliest(refusal, cues[..end], start, desk, patch)
-  claim is_earliest(refusal, cues, start, desk, patch)
-
-  prove every at in 0..end {
-    every channel: Channel {
-      level_in_show(cues[..end], at, desk, channel) == level_in_show(cues, at, desk, channel)
-    }
-  }
-}
-
-// `misfit` names the cue's lowest channel that's lost, or if none is, its lowest with two levels.
-spec fn is_lowest(misfit: Misfit, cues: [Cue<Command>], at: Int, desk: Desk, patch: Patch) -> Bool {
-  match misfit {
-    :no_place(lowest) => is_lost(cues, at, desk, patch, lowest)
-      and every from: Channel { from >= lowest or not is_lost(cues, at, desk, patch, from) }
-    :two_levels(lowest) => has_two_levels(cues, at, desk, patch, lowest)
-      and (every to: Channel {
-        to >= lowest or not has_two_levels(cues, at, desk, patch, to)
-      })
-      and every from: Channel { not is_lost(cues, at, desk, patch, from) }
-  }
 }
 
 // `scene` is what the cue at position `at` puts on stage, in the target's numbers.
@@ -244,38 +115,5 @@ spec fn holds_patched(
 ) -> Bool {
   every to: Channel {
     scene.get(to) == if_lit(patched_level(cues, at, desk, patch, to))
-  }
-}
-
-spec fn fits(cue: Cue, desk: Desk) -> Bool {
-  every channel: Channel {
-    channel <= desk.channels or stated_level(cue.settings, desk.overlap, channel) is none
-  }
-}
-
-// If the settings leave one of a desk's channels dark, their only zero comes first and covers the
-// whole desk. Otherwise they have no zero.
-spec fn has_one_range_of_zeros(settings: [Setting], channels: Channel) -> Bool {
-  if any channel: Channel {
-    channel <= channels and (stated_level(settings, :highest, channel) else 0) == 0
-  } {
-    opens_with_zero(settings) and settings[0] == Setting { first: 1, last: channels, level: 0 }
-  } else {
-    ascends(settings) and every setting in settings { setting.level > 0 }
-  }
-}
-
-// `cue` mentions just the channels that change at position `at`.
-spec fn names_changes(cue: Cue, cues: [Cue<Command>], at: Int, desk: Desk, patch: Patch) -> Bool {
-  every channel: Channel {
-    (stated_level(cue.settings, desk.overlap, channel) is none)
-      == (patched_level(cues, at, desk, patch, channel)
-        == patched_level(cues, at - 1, desk, patch, channel))
-  }
-}
-
-pub spec fn lights_above(cues: [Cue<Command>], at: Int, desk: Desk, limit: Channel) -> Bool {
-  any channel: Channel {
-    channel > limit and level_in_show(cues, at, desk, channel) > 0
   }
 }

@@ -1,5 +1,5 @@
 import ../tests/helpers { as_commands }
-import ./show { Heading }
+import ./show { CueNumber, Heading }
 
 const scene_desk = Desk { storage: :scenes, overlap: :highest, channels: 8 }
 const change_desk = Desk { storage: :changes, overlap: :latest, channels: 8 }
