@@ -2,11 +2,7 @@
 
 import ./levels { Levels }
 import ./meaning { Assignment, stated_level }
-import ./show { Channel, Level, Overlap, Setting }
-
-pub data Range { first: Channel, last: Channel } where first <= last
-
-pub spec fn Range.has(self, channel: Channel) -> Bool { @first <= channel <= @last }
+import ./show { Channel, Level, Overlap, Range, Setting }
 
 // The members are the channels that have a level. Every mention of a group shares them, since a
 // copy for each would let a small file fill the memory.

@@ -1,10 +1,9 @@
 // Works out which channel goes to which on one line of a patch. Ranges are kept whole, so a wide
 // one costs no more than a single lamp.
 
-import ./command { Range }
 import ./levels { Levels }
 import ./meaning { gives }
-import ./show { Channel, Level, Setting }
+import ./show { Channel, Level, Range, Setting }
 
 // One source goes to every target, every source goes to one target, or they pair off in order.
 pub data Link { sources: Range, targets: Range }

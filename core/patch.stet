@@ -1,11 +1,11 @@
 // Puts a scene into the target desk's channel numbers.
 
-import ./command { Group, Range }
+import ./command { Group }
 import ./levels { Levels }
 import ./link { Link }
 import ./meaning { gives, if_lit }
 import ./overlay { overlay }
-import ./show { Channel, Level, Setting }
+import ./show { Channel, Level, Range, Setting }
 
 // A patch to a desk whose last channel is `channels`.
 pub type Patch {

@@ -3,6 +3,11 @@
 // Channels are numbered from 1.
 pub type Channel = u32 where it >= 1
 
+// The channels from `first` to `last`, both included.
+pub data Range { first: Channel, last: Channel } where first <= last
+
+pub spec fn Range.has(self, channel: Channel) -> Bool { @first <= channel <= @last }
+
 // A level in percent.
 pub type Level = u8 where it <= 100
 

@@ -1,7 +1,7 @@
 // Converts between commands and plain settings, which are easier to write in a test.
 
-import ../core/command { Command, Range }
-import ../core/show { Channel, Cue, Setting }
+import ../core/command { Command }
+import ../core/show { Channel, Cue, Range, Setting }
 import ../text/reader { read_cues }
 
 pub fn as_commands(settings: [Setting]) -> List<Command> {

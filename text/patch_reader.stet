@@ -1,10 +1,9 @@
 // Reads a patch. README.md describes the format.
 
 import sorted { SortedMap }
-import ../core/command { Range }
 import ../core/link { Link, link_up }
 import ../core/patch { Patch }
-import ../core/show { Channel }
+import ../core/show { Channel, Range }
 import ./line { Line, split_lines }
 import ./reader { read_range }
 

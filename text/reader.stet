@@ -1,8 +1,8 @@
 // Reads a cue file into the cues that it states. README.md describes the format.
 
-import ../core/command { Command, Group, Range, Selection }
+import ../core/command { Command, Group, Selection }
 import ../core/meaning { numbers_rise, stays_within }
-import ../core/show { Channel, Cue, CueNumber, Fade, Heading, Level, Seconds }
+import ../core/show { Channel, Cue, CueNumber, Fade, Heading, Level, Range, Seconds }
 import ./line { Fault, Line, split_lines }
 import ./writer { is_writable }
 
