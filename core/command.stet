@@ -1,22 +1,22 @@
 // A cue's levels as its file gives them, to ranges and to groups.
 
+import ./channel_set { ChannelSet }
 import ./levels { Levels }
 import ./meaning { Assignment, stated_level }
 import ./show { Channel, Level, Overlap, Range, Setting }
 
-// The members are the channels that have a level. Every mention of a group shares them, since a
-// copy for each would let a small file fill the memory.
-pub type Group { pub readonly members: Frozen<Levels> }
+// Every mention of a group shares its members, since a copy for each would let a small file fill
+// the memory.
+pub type Group { pub readonly members: Frozen<ChannelSet> }
 
-pub spec fn Group.has(self, channel: Channel) -> Bool { @members.get(channel) is not none }
+pub spec fn Group.has(self, channel: Channel) -> Bool { @members.has(channel) }
 
 pub fn Group.of(ranges: [Range]) -> Group {
   claim every channel: Channel {
     result.has(channel) == any range in ranges { range.has(channel) }
   }
 
-  commands = ranges.map(range => Command { selection: :range(range), level: 100 })
-  Group { members: Frozen.of(settle(commands, :latest)) }
+  Group { members: Frozen.of(ChannelSet.of(ranges)) }
 }
 
 pub type Selection = range(Range) | group(Group)
@@ -41,10 +41,9 @@ pub fn Command.levels(self) -> Levels {
     result.get(channel) == if @selection.has(channel) { @level } else { none }
   }
 
-  level = @level
   match @selection {
-    :range(range) => Levels.of(Setting { first: range.first, last: range.last, level })
-    :group(group) => Levels.new().merge(group.members, (_, member) => member.map(_ => level))
+    :range(range) => Levels.of(Setting { first: range.first, last: range.last, level: @level })
+    :group(group) => group.members.all_at(@level)
   }
 }
 

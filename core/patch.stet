@@ -1,6 +1,6 @@
 // Puts a scene into the target desk's channel numbers.
 
-import ./command { Group }
+import ./channel_set { ChannelSet }
 import ./levels { Levels }
 import ./link { Link }
 import ./meaning { gives, if_lit }
@@ -12,16 +12,14 @@ pub type Patch {
   pub readonly links: List<Link>,
   pub readonly cuts: List<Range>,
   pub readonly channels: Channel,
-  // The source channels that keep their numbers have a level here.
-  kept: Levels,
-  // Those with no place have one here.
-  unplaced: Levels,
+  // The source channels that keep their numbers.
+  kept: ChannelSet,
+  // Those that have no place.
+  unplaced: ChannelSet,
 }
   claim every link in @links { link.targets.last <= @channels }
-  claim every from: Channel {
-    (@kept.get(from) is not none) == (not @names(from) and @is_free(from))
-  }
-  claim every from: Channel { (@unplaced.get(from) is not none) == @has_no_place(from) }
+  claim every from: Channel { @kept.has(from) == (not @names(from) and @is_free(from)) }
+  claim every from: Channel { @unplaced.has(from) == @has_no_place(from) }
 
 // Why a scene can't be patched: a lit source channel has no place, or a target would get two
 // levels.
@@ -36,16 +34,10 @@ pub fn Patch.new(take links: List<Link>, take cuts: List<Range>, channels: Chann
   // The order is only for the speed of `overlay`.
   links.sort_by_int(link => link.targets.first)
 
-  named = channels_in(links.map(link => link.sources) + cuts)
-  unnamed = up_to(u32.max_value()).merge(named, if_outside)
-  free = up_to(channels).merge(channels_in(links.map(link => link.targets)), if_outside)
-  Patch {
-    links,
-    cuts,
-    channels,
-    kept: unnamed.merge(free, if_inside),
-    unplaced: unnamed.merge(free, if_outside),
-  }
+  named = ChannelSet.of(links.map(link => link.sources) + cuts)
+  unnamed = ChannelSet.up_to(u32.max_value()).without(named)
+  free = ChannelSet.up_to(channels).without(ChannelSet.of(links.map(link => link.targets)))
+  Patch { links, cuts, channels, kept: unnamed.intersection(free), unplaced: unnamed.without(free) }
 }
 
 // Returns the scene in the target's numbers. In both, only the lit channels have a level.
@@ -94,25 +86,12 @@ pub fn Patch.place(self, scene: Levels) -> Levels fails Misfit {
   moved = overlay(sent)
   if moved.clash is some(channel) { fail :two_levels(channel) }
 
-  scene
-    .merge(@kept, if_inside)
+  @kept.select(scene)
     .merge(moved.levels, (kept, level) => if level == 0 { none } else { level else kept })
 }
 
 // Keeps just the levels of source channels that have no place.
-pub fn Patch.unplaced_in(self, levels: Levels) -> Levels { levels.merge(@unplaced, if_inside) }
-
-fn channels_in(ranges: [Range]) -> Levels { Group.of(ranges).members }
-
-fn up_to(last: Channel) -> Levels { Levels.of(Setting { first: 1, last, level: 100 }) }
-
-fn if_inside(level: Level?, member: Level?) -> Level? {
-  if member is none { none } else { level }
-}
-
-fn if_outside(level: Level?, member: Level?) -> Level? {
-  if member is none { level } else { none }
-}
+pub fn Patch.unplaced_in(self, levels: Levels) -> Levels { @unplaced.select(levels) }
 
 pub spec fn Patch.names(self, from: Channel) -> Bool {
   (any link in @links { link.sources.has(from) }) or @leaves_out(from)

@@ -1,0 +1,88 @@
+// A set of channels. As in Levels, a wide range costs no more than a single lamp.
+
+import ./levels { Levels }
+import ./show { Channel, Level, Range, Setting }
+
+// The members are the channels that have a mark. Marks are stored as Levels so that a set can be
+// merged with a scene in one pass, but they aren't lamps' levels, and never leave this module.
+pub type ChannelSet { marks: Levels }
+
+// Any number would do. With just one, neighboring members are stored as one range.
+const member_mark: Level = 1
+
+pub spec fn ChannelSet.has(self, channel: Channel) -> Bool { @marks.get(channel) is not none }
+
+// It merges halves, since adding the ranges one at a time would take quadratic time.
+pub fn ChannelSet.of(ranges: [Range]) -> ChannelSet {
+  decreases ranges.size
+  claim every channel: Channel {
+    result.has(channel) == any range in ranges { range.has(channel) }
+  }
+
+  if ranges.is_empty() { return ChannelSet { marks: Levels.new() } }
+  if ranges is [only] { return ChannelSet.of_range(only) }
+
+  half = ranges.size / 2
+  ChannelSet.of(ranges[..half]).union(ChannelSet.of(ranges[half..]))
+}
+
+// The channels from 1 to `last`.
+pub fn ChannelSet.up_to(last: Channel) -> ChannelSet {
+  claim every channel: Channel { result.has(channel) == (channel <= last) }
+
+  ChannelSet.of_range(Range { first: 1, last })
+}
+
+pub fn ChannelSet.union(self, other: ChannelSet) -> ChannelSet {
+  claim every channel: Channel { result.has(channel) == (@has(channel) or other.has(channel)) }
+
+  ChannelSet { marks: @marks.merge(other.marks, (a, b) => a else b) }
+}
+
+pub fn ChannelSet.intersection(self, other: ChannelSet) -> ChannelSet {
+  claim every channel: Channel {
+    result.has(channel) == (@has(channel) and other.has(channel))
+  }
+
+  ChannelSet { marks: @marks.merge(other.marks, if_marked) }
+}
+
+pub fn ChannelSet.without(self, other: ChannelSet) -> ChannelSet {
+  claim every channel: Channel {
+    result.has(channel) == (@has(channel) and not other.has(channel))
+  }
+
+  ChannelSet { marks: @marks.merge(other.marks, if_unmarked) }
+}
+
+// Gives every member the same level.
+pub fn ChannelSet.all_at(self, level: Level) -> Levels {
+  claim every channel: Channel {
+    result.get(channel) == if @has(channel) { level } else { none }
+  }
+
+  Levels.new().merge(@marks, (_, mark) => mark.map(_ => level))
+}
+
+// Keeps just the levels of the members.
+pub fn ChannelSet.select(self, levels: Levels) -> Levels {
+  claim every channel: Channel {
+    result.get(channel) == if @has(channel) { levels.get(channel) } else { none }
+  }
+
+  levels.merge(@marks, if_marked)
+}
+
+fn ChannelSet.of_range(range: Range) -> ChannelSet {
+  ChannelSet {
+    marks: Levels.of(Setting { first: range.first, last: range.last, level: member_mark }),
+  }
+}
+
+fn if_marked(value: Level?, mark: Level?) -> Level? {
+  if mark is none { none } else { value }
+}
+
+fn if_unmarked(value: Level?, mark: Level?) -> Level? {
+  if mark is none { value } else { none }
+}
