@@ -7,7 +7,7 @@ must only panic explicitly
 import ./core/command { Command }
 import ./core/ever_lit { ever_lit }
 import ./core/faithful { is_faithful, patched_level }
-import ./core/meaning { level_in_show, stated_level }
+import ./core/meaning { level_in_show }
 import ./core/patch { Patch }
 import ./core/refusal {
   Refusal, can_patch, is_earliest, is_lost, later_cues_keep_the_earliest, lights_above,
@@ -184,7 +184,7 @@ export fn list_unplaced(
       and read_patch(patch, source.channels, target.channels) returns wiring
       and read_cues(text, source.channels) returns show {
     last selection_text(listed) returned output and result == output and every channel: Channel {
-      (stated_level(listed, source.overlap, channel) is not none) == any at, cue in show {
+      (any range in listed { range.has(channel) }) == any at, cue in show {
         excerpt.has(cue.heading.number) and is_lost(show, at, source, wiring, channel)
       }
     }
@@ -193,7 +193,7 @@ export fn list_unplaced(
   plan = read_patch_file(patch, source, target)
   cues = read_file(text, source)
   (start, end) = locate(cues, excerpt)
-  selection_text(plan.unplaced_in(ever_lit(cues[..end], start, source)).settings())
+  selection_text(ever_lit(cues[..end], start, source).intersection(plan.unplaced).ranges())
 }
 
 // Returns why a patch would be refused, if it would, for a caller that hasn't opened the show yet.

@@ -8,22 +8,19 @@ fn covers(ranges: [Range], channel: Int) -> Bool {
   ranges.any(range => range.first <= channel <= range.last)
 }
 
-fn lists(channels: ChannelSet, channel: Int) -> Bool {
-  channels.all_at(0).settings().any(setting => setting.first <= channel <= setting.last)
-}
-
 test "sets combine as they would channel by channel" (
   left: List<(FewChannels, FewChannels)>,
   right: List<(FewChannels, FewChannels)>,
 ) {
   a = ChannelSet.of(ranges_of(left))
   b = ChannelSet.of(ranges_of(right))
+  expect a.is_empty() == left.is_empty()
   for channel in 1..=9 {
     is_in_a = covers(ranges_of(left), channel)
     is_in_b = covers(ranges_of(right), channel)
-    expect lists(a.union(b), channel) == (is_in_a or is_in_b)
-    expect lists(a.intersection(b), channel) == (is_in_a and is_in_b)
-    expect lists(a.without(b), channel) == (is_in_a and not is_in_b)
+    expect covers(a.union(b).ranges(), channel) == (is_in_a or is_in_b)
+    expect covers(a.intersection(b).ranges(), channel) == (is_in_a and is_in_b)
+    expect covers(a.without(b).ranges(), channel) == (is_in_a and not is_in_b)
   }
 }
 
@@ -31,4 +28,15 @@ test "a set selects its members' levels, zeros included" {
   level = each(Level(0), 50)
   levels = Levels.of(Setting { first: 3, last: 9, level })
   expect ChannelSet.up_to(5).select(levels).settings() == [Setting { first: 3, last: 5, level }]
+}
+
+test "lit neighbors are one range whatever their levels, and a zero isn't lit" {
+  levels = Levels.of_ascending([
+    Setting { first: 1, last: 2, level: 1 },
+    Setting { first: 3, last: 3, level: 100 },
+    Setting { first: 4, last: 9, level: 0 },
+  ]) else panic("the settings ascend")
+
+  lit = each(ChannelSet.new().with_lit(levels), ChannelSet.lit_in_either(levels, levels))
+  expect lit.ranges() == [Range { first: 1, last: 3 }]
 }

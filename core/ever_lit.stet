@@ -1,24 +1,20 @@
 // Finds the channels that a run of cues lights, without playing every one of them.
 
+import ./channel_set { ChannelSet }
 import ./command { Command, settle }
 import ./levels { Levels }
 import ./meaning { level_in_show, stated_level }
 import ./scene { holds, play }
-import ./show { Channel, Cue, Desk, Level, Overlap }
+import ./show { Channel, Cue, Desk, Overlap }
 
-// Returns the channels that any cue from `start` on lights, all at one level.
-pub fn ever_lit(cues: [Cue<Command>], start: Size, desk: Desk) -> Levels {
+// Returns the channels that any cue from `start` on lights.
+pub fn ever_lit(cues: [Cue<Command>], start: Size, desk: Desk) -> ChannelSet {
   require start <= cues.size
   claim every channel: Channel {
-    result.get(channel)
-      == if any at in start..cues.size { level_in_show(cues, at, desk, channel) > 0 } {
-        100
-      } else {
-        none
-      }
+    result.has(channel) == any at in start..cues.size { level_in_show(cues, at, desk, channel) > 0 }
   }
 
-  if start == cues.size { return Levels.new() }
+  if start == cues.size { return ChannelSet.new() }
 
   var opening = Levels.new()
   for at, cue in cues[..=start] {
@@ -35,26 +31,27 @@ pub fn ever_lit(cues: [Cue<Command>], start: Size, desk: Desk) -> Levels {
     lit_later_if_raised(cues, start, cues.size, desk, channel)
   }
 
-  opening.merge(raised_by(cues[start + 1..], desk.overlap), either_lit)
+  raised_by(cues[start + 1..], desk.overlap).with_lit(opening)
 }
 
 // It merges halves, since adding one cue at a time would take quadratic time on a long show that
 // lights few of its many channels at once.
-fn raised_by(cues: [Cue<Command>], overlap: Overlap) -> Levels {
+fn raised_by(cues: [Cue<Command>], overlap: Overlap) -> ChannelSet {
   decreases cues.size
-  claim every channel: Channel {
-    ((result.get(channel) else 0) > 0) == raises(cues, overlap, channel)
+  claim every channel: Channel { result.has(channel) == raises(cues, overlap, channel) }
+
+  if cues.is_empty() { return ChannelSet.new() }
+  if cues is [only] {
+    return ChannelSet.new().with_lit(settle(only.settings, overlap))
   }
 
-  if cues.is_empty() { return Levels.new() }
-  if cues.size == 1 { return settle(cues[0].settings, overlap) }
+  if cues is [a, b] {
+    return ChannelSet.lit_in_either(settle(a.settings, overlap), settle(b.settings, overlap))
+  }
 
-  half = cues.size / 2
-  raised_by(cues[..half], overlap).merge(raised_by(cues[half..], overlap), either_lit)
-}
-
-fn either_lit(a: Level?, b: Level?) -> Level? {
-  if (a else 0) > 0 or (b else 0) > 0 { 100 } else { none }
+  // An even half keeps the cues in pairs, and one pass over a pair is quicker than one over each.
+  half = (cues.size / 2).round_up(2)
+  raised_by(cues[..half], overlap).union(raised_by(cues[half..], overlap))
 }
 
 // One of the cues gives the channel a level above zero.

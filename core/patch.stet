@@ -15,7 +15,7 @@ pub type Patch {
   // The source channels that keep their numbers.
   kept: ChannelSet,
   // Those that have no place.
-  unplaced: ChannelSet,
+  pub readonly unplaced: ChannelSet,
 }
   claim every link in @links { link.targets.last <= @channels }
   claim every from: Channel { @kept.has(from) == (not @names(from) and @is_free(from)) }
@@ -67,7 +67,7 @@ pub fn Patch.place(self, scene: Levels) -> Levels fails Misfit {
     return scene
   }
 
-  if @unplaced_in(scene).first() is some(channel) { fail :no_place(channel) }
+  if @unplaced.select(scene).first() is some(channel) { fail :no_place(channel) }
 
   var sent = List<Setting>()
   for at, link in @links {
@@ -89,9 +89,6 @@ pub fn Patch.place(self, scene: Levels) -> Levels fails Misfit {
   @kept.select(scene)
     .merge(moved.levels, (kept, level) => if level == 0 { none } else { level else kept })
 }
-
-// Keeps just the levels of source channels that have no place.
-pub fn Patch.unplaced_in(self, levels: Levels) -> Levels { @unplaced.select(levels) }
 
 pub spec fn Patch.names(self, from: Channel) -> Bool {
   (any link in @links { link.sources.has(from) }) or @leaves_out(from)

@@ -14,6 +14,8 @@ pub type Level = u8 where it <= 100
 // One level for the channels from `first` to `last`, both included.
 pub data Setting { first: Channel, last: Channel, level: Level } where first <= last
 
+pub fn Setting.range(self) -> Range { Range { first: @first, last: @last } }
+
 // Which level a channel gets when one cue gives it several.
 pub type Overlap = highest | latest
 

@@ -1,6 +1,7 @@
 // Stores what each cue puts on stage as another desk would. faithful.stet says what that promises,
 // and refusal.stet says when it can't be done.
 
+import ./channel_set { ChannelSet }
 import ./command { Command, settle }
 import ./faithful { has_one_range_of_zeros, is_faithful, names_changes, patched_level }
 import ./levels { Levels }
@@ -92,8 +93,8 @@ fn first_cue_settings(scene: Levels, channels: Channel) -> List<Setting> {
   }
 
   blackout = Setting { first: 1, last: channels, level: 0 }
-  unlit = Levels.of(blackout).merge(scene, (dark, lit) => if lit is none { dark } else { none })
-  if unlit.first() is none { scene.settings() } else { [blackout] + scene.settings() }
+  dark = ChannelSet.up_to(channels).missing_from(scene)
+  if dark.is_empty() { scene.settings() } else { [blackout] + scene.settings() }
 }
 
 // Mentions just the channels that change, with a zero for each that goes out.

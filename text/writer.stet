@@ -3,7 +3,7 @@
 import ../core/meaning {
   a_first_zero_never_wins, ascends, numbers_rise, opens_with_zero, order_is_ignored, stated_level,
 }
-import ../core/show { Channel, Cue, Heading, Overlap, Setting }
+import ../core/show { Channel, Cue, Heading, Overlap, Range, Setting }
 import ./line { is_one_line }
 
 // Gives each level of a cue one line.
@@ -21,7 +21,7 @@ pub fn write_cues(cues: [Cue]) -> Text {
     settings = in_written_order(cue.settings)
     for alike in settings.chunks_by(setting => setting.level) {
       text.add("  ")
-      write_selection(edit text, alike)
+      write_selection(edit text, alike, setting => setting.range())
       text.add(" @ {alike[0].level}\n")
     }
   }
@@ -77,17 +77,18 @@ fn write_heading(edit text: Text, heading: Heading) {
   text.push('\n')
 }
 
-// Lists the settings' channels, without their levels.
-pub fn selection_text(settings: [Setting]) -> Text {
+// Lists channels as a cue's line does, as in `4,501-504`.
+pub fn selection_text(ranges: [Range]) -> Text {
   var text = ""
-  write_selection(edit text, settings)
+  write_selection(edit text, ranges, range => range)
   text
 }
 
-fn write_selection(edit text: Text, settings: [Setting]) {
-  for at, setting in settings {
+fn write_selection<T>(edit text: Text, items: [T], range_of: fn(T) -> Range) {
+  for at, item in items {
+    range = range_of(item)
     if at > 0 { text.push(',') }
-    text.add("{setting.first}")
-    if setting.last > setting.first { text.add("-{setting.last}") }
+    text.add("{range.first}")
+    if range.last > range.first { text.add("-{range.last}") }
   }
 }
