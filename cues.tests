@@ -1,4 +1,4 @@
-import ./core/show { Setting }
+import ./tests/helpers { convert_refusal, set }
 
 const scene_desk = Desk { storage: :scenes, overlap: :highest, channels: 24 }
 const change_desk = Desk { storage: :changes, overlap: :latest, channels: 24 }
@@ -16,11 +16,6 @@ const tour = """
     20 @ full
   cue 3
   """
-
-fn refusal(text: Str, target: Desk, excerpt: Excerpt) -> Text {
-  _ = convert(text, change_desk, target, excerpt) catch problem { return problem.message() }
-  "accepted"
-}
 
 test "scenes become changes" {
   expect convert(tour, scene_desk, change_desk) == """
@@ -68,17 +63,17 @@ test "an excerpt carries the levels of the cues before it" {
 test "a deliberate zero is told from an unmentioned channel" {
   scenes = read_scenes("cue 1\n1-2 @ 50\ncue 2\n1 @ 0", change_desk)
   expect scenes[1].heading.number == 2
-  expect scenes[1].stated == [Setting { first: 1, last: 1, level: 0 }]
-  expect scenes[1].lit == [Setting { first: 2, last: 2, level: 50 }]
+  expect scenes[1].stated == [set(1, 1, 0)]
+  expect scenes[1].lit == [set(2, 2, 50)]
 }
 
 test "scenes are read by the desk's overlap rule" {
   highest = read_scenes(tour, Desk { ..each(scene_desk, change_desk), overlap: :highest })[0]
-  expect highest.stated[0] == Setting { first: 1, last: 6, level: 80 }
+  expect highest.stated[0] == set(1, 6, 80)
   expect highest.lit == highest.stated
 
   latest = read_scenes(tour, Desk { ..each(scene_desk, change_desk), overlap: :latest })[0]
-  expect latest.stated[0] == Setting { first: 1, last: 4, level: 80 }
+  expect latest.stated[0] == set(1, 4, 80)
   expect latest.lit == latest.stated
 }
 
@@ -92,18 +87,25 @@ test "a label ends at its second quote, and a comment after it may hold anything
 }
 
 test "each refusal says what's wrong" {
-  expect refusal("cue 1\n  25 @ 50", scene_desk, Excerpt {})
+  expect convert_refusal("cue 1\n  25 @ 50", change_desk, scene_desk)
     == "line 2, column 3: the source desk has no such channel"
-  expect refusal(tour, scene_desk, Excerpt { first: 2 }) == "the show has no cue 2"
-  expect refusal(tour, scene_desk, Excerpt { last: 3.25 }) == "the show has no cue 3.25"
-  expect refusal(tour, scene_desk, Excerpt { first: 3, last: 2.5 })
+  expect convert_refusal(tour, change_desk, scene_desk, Excerpt { first: 2 })
+    == "the show has no cue 2"
+  expect convert_refusal(tour, change_desk, scene_desk, Excerpt { last: 3.25 })
+    == "the show has no cue 3.25"
+  expect convert_refusal(tour, change_desk, scene_desk, Excerpt { first: 3, last: 2.5 })
     == "the excerpt's last cue comes before its first"
-  expect refusal(tour, Desk { ..scene_desk, channels: 12 }, Excerpt {})
+  expect convert_refusal(tour, change_desk, Desk { ..scene_desk, channels: 12 })
     == "cue 2.5 lights channel 20, which the target desk lacks"
 }
 
 test "a smaller desk takes an excerpt that fits it" {
-  expect refusal(tour, Desk { ..scene_desk, channels: 12 }, Excerpt { last: 1 }) == "accepted"
+  expect convert_refusal(
+    tour,
+    change_desk,
+    Desk { ..scene_desk, channels: 12 },
+    Excerpt { last: 1 },
+  ) == "accepted"
 }
 
 test parse_cue_number {

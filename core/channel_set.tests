@@ -1,7 +1,9 @@
+import ../tests/helpers { set, span }
+
 type FewChannels = u32 where 1 <= it <= 8
 
 fn ranges_of(ends: [(FewChannels, FewChannels)]) -> List<Range> {
-  ends.map(((a, b)) => Range { first: min(a, b), last: max(a, b) })
+  ends.map(((a, b)) => span(min(a, b), max(a, b)))
 }
 
 fn covers(ranges: [Range], channel: Int) -> Bool {
@@ -26,17 +28,13 @@ test "sets combine as they would channel by channel" (
 
 test "a set selects its members' levels, zeros included" {
   level = each(Level(0), 50)
-  levels = Levels.of(Setting { first: 3, last: 9, level })
-  expect ChannelSet.up_to(5).select(levels).settings() == [Setting { first: 3, last: 5, level }]
+  levels = Levels.of(set(3, 9, level))
+  expect ChannelSet.up_to(5).select(levels).settings() == [set(3, 5, level)]
 }
 
 test "lit neighbors are one range whatever their levels, and a zero isn't lit" {
-  levels = Levels.of_ascending([
-    Setting { first: 1, last: 2, level: 1 },
-    Setting { first: 3, last: 3, level: 100 },
-    Setting { first: 4, last: 9, level: 0 },
-  ]) else panic("the settings ascend")
-
+  levels = Levels.of_ascending([set(1, 2, 1), set(3, 3, 100), set(4, 9, 0)])
+    else panic("the settings ascend")
   lit = each(ChannelSet.new().with_lit(levels), ChannelSet.lit_in_either(levels, levels))
-  expect lit.ranges() == [Range { first: 1, last: 3 }]
+  expect lit.ranges() == [span(1, 3)]
 }

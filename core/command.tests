@@ -1,8 +1,4 @@
-import ../tests/helpers { as_commands }
-
-const last_channel: Channel = u32.max_value()
-
-fn set(first: Channel, last: Channel, level: Level) -> Setting { Setting { first, last, level } }
+import ../tests/helpers { as_commands, last_channel, set }
 
 test "an overlap goes to the highest or the latest level" {
   settings = [set(1, 6, 80), set(4, 9, 30)]

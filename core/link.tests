@@ -1,4 +1,4 @@
-fn span(first: Channel, last: Channel) -> Range { Range { first, last } }
+import ../tests/helpers { last_channel, span }
 
 test "sides of equal count pair off in the order written" {
   expect link_up([span(2, 3), span(1, 1)], [span(7, 7), span(10, 11)]) == [
@@ -9,7 +9,7 @@ test "sides of equal count pair off in the order written" {
 }
 
 test "the widest ranges are linked whole" {
-  all = span(1, u32.max_value())
+  all = span(1, last_channel)
   expect link_up([all], [all]) == [Link { sources: all, targets: all }]
   expect link_up([all], [all, all]) is none
   expect link_up([span(1, 1)], [all]) == [Link { sources: span(1, 1), targets: all }]

@@ -1,8 +1,5 @@
+import ../tests/helpers { last_channel, set }
 import ../text/patch_reader { read_patch }
-
-const last_channel: Channel = u32.max_value()
-
-fn set(first: Channel, last: Channel, level: Level) -> Setting { Setting { first, last, level } }
 
 fn placed(patch: Str, lit: [Setting], channels: Channel = 24) -> List<Setting> {
   scene = Levels.of_ascending(lit) else panic("a test's scene ascends")

@@ -1,15 +1,13 @@
-import ../tests/helpers { as_commands }
-import ./show { CueNumber, Heading }
+import ../tests/helpers { as_commands, cue_number, set }
+import ./show { Heading }
 
 const scene_desk = Desk { storage: :scenes, overlap: :highest, channels: 8 }
 const change_desk = Desk { storage: :changes, overlap: :latest, channels: 8 }
 
-fn set(first: Channel, last: Channel, level: Level) -> Setting { Setting { first, last, level } }
-
 // Numbers the cues from 1.
 fn show_of(settings: [List<Setting>]) -> List<Cue> {
   List.filled_by(settings.size, at => Cue {
-    heading: Heading { number: CueNumber.units(1000 * (at + 1)), fade: none, label: "" },
+    heading: Heading { number: cue_number(at + 1), fade: none, label: "" },
     settings: settings[at],
   })
 }

@@ -1,13 +1,8 @@
 // Shows and patches at the edges of the rules, where another desk might answer differently.
 
-import ../core/show { Desk }
 import ../cues { Excerpt, convert, list_unplaced, parse_cue_number, repatch }
 import ./demo { arena, house, studio, tour_show, touring }
-
-fn refusal(text: Str, source: Desk, target: Desk, excerpt: Excerpt = Excerpt {}) -> Text {
-  _ = convert(text, source, target, excerpt) catch problem { return problem.message() }
-  "accepted"
-}
+import ./helpers { convert_refusal }
 
 test "a channel's own line doesn't beat its group's, but a later cue can lower it" {
   text = "group wash = 1-4\ncue 1\nwash @ 80\n3 @ 0\ncue 2\n3 @ 0"
@@ -30,7 +25,7 @@ test "only A to Z ignore case" {
 test "a form feed or a U+2028 doesn't end a line" {
   expect convert("cue 1\n1 @ 5 # a{each("\u{C}", "\u{2028}")}2 @ 50", touring, house)
     == "cue 1\n  1 @ 5\n"
-  expect refusal("cue 1\n1 @ 5\u{C}2 @ 50", touring, house)
+  expect convert_refusal("cue 1\n1 @ 5\u{C}2 @ 50", touring, house)
     == "line 2, column 6: expected the end of the line"
 }
 
@@ -46,15 +41,15 @@ test "a target that's listed twice is shared" {
 test "a channel that a desk lacks may be dark on the target, but can't be named on the source" {
   text = "cue 1\n1 @ 50\ncue 2\n25 @ 0"
   expect convert(text, arena, touring) == "cue 1\n  1-24 @ 0\n  1 @ 50\ncue 2\n"
-  expect refusal(text, touring, arena, Excerpt { first: 1, last: 1 })
+  expect convert_refusal(text, touring, arena, Excerpt { first: 1, last: 1 })
     == "line 4, column 1: the source desk has no such channel"
 }
 
 test "a missing cue is reported ahead of a backward excerpt, and the first end ahead of the last" {
-  expect refusal(tour_show, touring, house, Excerpt { first: 9, last: 2 })
+  expect convert_refusal(tour_show, touring, house, Excerpt { first: 9, last: 2 })
     == "the show has no cue 9"
-  expect refusal(tour_show, touring, house, Excerpt { first: 3, last: 2 })
+  expect convert_refusal(tour_show, touring, house, Excerpt { first: 3, last: 2 })
     == "the show has no cue 2"
-  expect refusal(tour_show, touring, house, Excerpt { first: 3, last: 2.5 })
+  expect convert_refusal(tour_show, touring, house, Excerpt { first: 3, last: 2.5 })
     == "the excerpt's last cue comes before its first"
 }

@@ -1,4 +1,4 @@
-fn span(first: Channel, last: Channel) -> Range { Range { first, last } }
+import ../tests/helpers { accepted_between, span }
 
 // Returns where and why a patch is refused, from a desk with 600 channels to one with 24.
 fn refusal(text: [u8]) -> Text {
@@ -33,21 +33,14 @@ test "any system's line ends are read, with or without a byte order mark" {
   expect refusal("{text}?") == "4:1 bad_channel"
 }
 
-// Returns each byte that makes a readable patch when it's put between `before` and `after`.
-fn accepted_between(before: Str, after: Str) -> List<u8> {
-  List
-    .filled_by(256, byte => u8(byte))
-    .filter(byte => refusal(concat([before, [byte], after])) == "accepted")
-}
-
 test "no stray byte is passed over" {
-  expect accepted_between("", "99 > 5") == "\t\n\r #012345"
-  expect accepted_between("100", "200 > 5") == ",-"
-  expect accepted_between("100 ", " 5") == ">"
-  expect accepted_between("100 >", "5") == "\t 01"
-  expect accepted_between("100 > 10", "20") == "#,-"
-  expect accepted_between("100 > 10", "") == "\t\n\r #"
-  expect accepted_between("100 > cut", "") == "\t\n\r #"
+  expect accepted_between("", "99 > 5", refusal) == "\t\n\r #012345"
+  expect accepted_between("100", "200 > 5", refusal) == ",-"
+  expect accepted_between("100 ", " 5", refusal) == ">"
+  expect accepted_between("100 >", "5", refusal) == "\t 01"
+  expect accepted_between("100 > 10", "20", refusal) == "#,-"
+  expect accepted_between("100 > 10", "", refusal) == "\t\n\r #"
+  expect accepted_between("100 > cut", "", refusal) == "\t\n\r #"
 }
 
 type FewChannels = u32 where 1 <= it <= 30

@@ -1,7 +1,4 @@
-import ../core/show { Setting }
-import ../tests/helpers { cues_in }
-
-fn set(first: Channel, last: Channel, level: Level) -> Setting { Setting { first, last, level } }
+import ../tests/helpers { accepted_between, cues_in, set }
 
 // Returns where and why a file is refused, on a desk with 48 channels.
 fn refusal(text: [u8]) -> Text {
@@ -78,30 +75,23 @@ test "a name may begin with a keyword, or with a letter of any language" {
   expect cues_in("group {name} = 3\ncue 1\n{name} @ 50", 48)[0].settings == [set(3, 3, 50)]
 }
 
-// Returns each byte that makes a readable file when it's put between `before` and `after`.
-fn accepted_between(before: Str, after: Str) -> List<u8> {
-  List
-    .filled_by(256, byte => u8(byte))
-    .filter(byte => refusal(concat([before, [byte], after])) == "accepted")
-}
-
 test "no stray byte is passed over" {
-  expect accepted_between("cue 1\n", "3 @ 5") == "\t\n\r #01234"
-  expect accepted_between("cue 1\n3", "4 @ 5") == ",-"
-  expect accepted_between("cue 1\n30 ", " 5") == "@"
-  expect accepted_between("cue 1\n30 @", "5") == "\t 0123456789"
-  expect accepted_between("cue 1\n3 @ 50", "") == "\t\n\r #"
-  expect accepted_between("cue 1\n3 @ full", "") == "\t\n\r #"
-  expect accepted_between("cue 1.125", "") == "\t\n\r #0"
-  expect accepted_between("group a = 30", "") == "\t\n\r #"
+  expect accepted_between("cue 1\n", "3 @ 5", refusal) == "\t\n\r #01234"
+  expect accepted_between("cue 1\n3", "4 @ 5", refusal) == ",-"
+  expect accepted_between("cue 1\n30 ", " 5", refusal) == "@"
+  expect accepted_between("cue 1\n30 @", "5", refusal) == "\t 0123456789"
+  expect accepted_between("cue 1\n3 @ 50", "", refusal) == "\t\n\r #"
+  expect accepted_between("cue 1\n3 @ full", "", refusal) == "\t\n\r #"
+  expect accepted_between("cue 1.125", "", refusal) == "\t\n\r #0"
+  expect accepted_between("group a = 30", "", refusal) == "\t\n\r #"
 }
 
 test "a name has just the bytes that README.md lists" {
   capitals = "ABCDEFGHIJKLMNOPQRSTUVWXYZ"
   small = capitals.lower_ascii()
   outside_ascii = List.filled_by(128, at => u8(128 + at))
-  expect accepted_between("group ", " = 1") == concat([capitals, small, outside_ascii])
-  expect accepted_between("group a", "z = 1")
+  expect accepted_between("group ", " = 1", refusal) == concat([capitals, small, outside_ascii])
+  expect accepted_between("group a", "z = 1", refusal)
     == concat([".0123456789", capitals, "_", small, outside_ascii])
 }
 
