@@ -428,8 +428,8 @@ test "a show with large groups is patched as it would be lamp by lamp" {
 }
 
 test "a long show comes back from a patch that shuffles every channel" {
-  tour = Desk { storage: :changes, overlap: :latest, channels: 2048 }
-  house = Desk { storage: :scenes, overlap: :highest, channels: 2048 }
+  change_desk = Desk { storage: :changes, overlap: :latest, channels: 2048 }
+  scene_desk = Desk { storage: :scenes, overlap: :highest, channels: 2048 }
   var rng = random.new(8), file = "", there = "", back = ""
   for number in 0..800 {
     file.add("cue {number}\n")
@@ -445,5 +445,6 @@ test "a long show comes back from a patch that shuffles every channel" {
     back.add("{lamp} > {at + 1}\n")
   }
 
-  expect repatch(repatch(file, there, tour, house), back, house, tour) == convert(file, tour, tour)
+  expect repatch(repatch(file, there, change_desk, scene_desk), back, scene_desk, change_desk)
+    == convert(file, change_desk, change_desk)
 }
