@@ -1,11 +1,12 @@
 // Checks whole conversions, from text to text, against the lamp-by-lamp models in model/.
 
 import random
-import ../core/show { CueNumber, Desk, Setting, Storage }
+import ../core/show { Desk, Setting, Storage }
 import ../cues { Excerpt, convert, list_unplaced, read_scenes, repatch }
+import ./helpers { cue_number }
 import ./model/desk { perform, stages }
 import ./model/generators {
-  Command, any_desk, file_of, lamp_count, large_file, patch_text, random_patch, random_range,
+  DrawnLine, any_desk, file_of, lamp_count, large_file, patch_text, random_patch, random_range,
 }
 import ./model/patch { Outcome, PatchLine, patch_by_hand, unplaced_lamps }
 import ./model/writer { selection_of, write_by_hand }
@@ -35,7 +36,7 @@ fn expect_scenes(file: Str, desk: Desk) {
   scenes = read_scenes(file, desk)
   expect scenes.size == looks.size
   for at, look in looks {
-    expect scenes[at].heading.number == CueNumber.units(1000 * look.number)
+    expect scenes[at].heading.number == cue_number(look.number)
     expect by_lamp(scenes[at].stated, desk) == look.given
     expect by_lamp(scenes[at].lit, desk)
       == look.stage.map(level => if level > 0 { some(level) } else { none })
@@ -43,7 +44,7 @@ fn expect_scenes(file: Str, desk: Desk) {
 }
 
 test "a show looks the same on any other desk, and again when it's brought back" (
-  show: List<List<Command>>,
+  show: List<List<DrawnLine>>,
 ) {
   source = any_desk()
   expect perform(file_of(show), source, 0).size == show.size
@@ -51,8 +52,8 @@ test "a show looks the same on any other desk, and again when it's brought back"
 }
 
 test "an excerpt looks as it did in the show, whatever was on stage before" (
-  opening: List<Command>,
-  rest: List<List<Command>>,
+  opening: List<DrawnLine>,
+  rest: List<List<DrawnLine>>,
   ends: (u8, u8),
 ) {
   source = any_desk()
@@ -60,7 +61,7 @@ test "an excerpt looks as it did in the show, whatever was on stage before" (
   show = [opening] + rest
   first = min(ends.0 % show.size, ends.1 % show.size)
   last = max(ends.0 % show.size, ends.1 % show.size)
-  excerpt = Excerpt { first: CueNumber.units(1000 * first), last: CueNumber.units(1000 * last) }
+  excerpt = Excerpt { first: cue_number(first), last: cue_number(last) }
 
   original = file_of(show)
   expect stages(convert(original, source, target, excerpt), target, 77)
@@ -68,7 +69,7 @@ test "an excerpt looks as it did in the show, whatever was on stage before" (
 }
 
 test "each scene has what its cue states and lights, by the desk's own rules" (
-  show: List<List<Command>>,
+  show: List<List<DrawnLine>>,
 ) {
   expect_scenes(file_of(show), any_desk())
 }
@@ -106,7 +107,7 @@ fn expect_repatch(file: Str, source: Desk, target: Desk, seed: Int) {
   first = rng.below(all_looks.size)
   last = first + rng.below(all_looks.size - first)
   looks = all_looks[first..=last]
-  excerpt = Excerpt { first: CueNumber.units(1000 * first), last: CueNumber.units(1000 * last) }
+  excerpt = Excerpt { first: cue_number(first), last: cue_number(last) }
   expect patch_by_library(file, patch, source, target, excerpt)
     == patch_by_hand(looks, lines, source, target)
 
@@ -122,26 +123,30 @@ fn expect_repatch(file: Str, source: Desk, target: Desk, seed: Int) {
 }
 
 test "a patch moves each level, or is refused, as it would be lamp by lamp" (
-  opening: List<Command>,
-  rest: List<List<Command>>,
+  opening: List<DrawnLine>,
+  rest: List<List<DrawnLine>>,
   seed: Int,
 ) {
   expect_repatch(file_of([opening] + rest), any_desk(), any_desk(each(5, 12)), seed)
 }
 
+// Returns no patch and then a random one, with an excerpt from a random cue to the end.
+fn any_patch_and_excerpt(seed: Int, source: Desk, target: Desk, cue_count: Int) -> (Text, Excerpt) {
+  var rng = random.new(seed)
+  patch = each("", patch_text(random_patch(edit rng, source, target)))
+  (patch, Excerpt { first: cue_number(rng.below(cue_count)) })
+}
+
 test "the target's overlap rule changes nothing, and what's written plays the same under either" (
-  opening: List<Command>,
-  rest: List<List<Command>>,
+  opening: List<DrawnLine>,
+  rest: List<List<DrawnLine>>,
   seed: Int,
 ) {
   source = any_desk()
   latest = Desk { storage: each(Storage.all), overlap: :latest, channels: each(5, lamp_count) }
   highest = Desk { ..latest, overlap: :highest }
   file = file_of([opening] + rest)
-
-  var rng = random.new(seed)
-  patch = each("", patch_text(random_patch(edit rng, source, latest)))
-  excerpt = Excerpt { first: CueNumber.units(1000 * rng.below(1 + rest.size)) }
+  (patch, excerpt) = any_patch_and_excerpt(seed, source, latest, 1 + rest.size)
   written = repatch(file, patch, source, highest, excerpt) catch problem {
     expect patch_by_library(file, patch, source, latest, excerpt) == :refused(problem.message())
     return
@@ -152,17 +157,14 @@ test "the target's overlap rule changes nothing, and what's written plays the sa
 }
 
 test "the opening zeros are one range and come first, and all other lines go brightest first" (
-  opening: List<Command>,
-  rest: List<List<Command>>,
+  opening: List<DrawnLine>,
+  rest: List<List<DrawnLine>>,
   seed: Int,
 ) {
   source = any_desk()
   target = any_desk(each(5, lamp_count))
   file = file_of([opening] + rest)
-
-  var rng = random.new(seed)
-  patch = each("", patch_text(random_patch(edit rng, source, target)))
-  excerpt = Excerpt { first: CueNumber.units(1000 * rng.below(1 + rest.size)) }
+  (patch, excerpt) = any_patch_and_excerpt(seed, source, target, 1 + rest.size)
   written = repatch(file, patch, source, target, excerpt) catch _ { return }
   expect written == write_by_hand(stages(written, target, 77), target)
 }

@@ -21,31 +21,33 @@ pub table Brightness | level: Level {
   full               | 100
 }
 
-pub table Group | lamps: Str {
-  left          | "1-5"
-  right         | "4-8"
-  odd           | "7,1,3,5"
+pub table DrawnGroup | lamps: Str {
+  left               | "1-5"
+  right              | "4-8"
+  odd                | "7,1,3,5"
 }
 
-pub type Item = range(Lamp, Lamp) | group(Group)
-pub data Command { first: Item, more: List<Item>, brightness: Brightness }
+pub type DrawnItem = range(Lamp, Lamp) | group(DrawnGroup)
+
+// A line of levels in a generated cue.
+pub data DrawnLine { first: DrawnItem, more: List<DrawnItem>, brightness: Brightness }
 
 // The cues are numbered from 0.
-pub fn file_of(show: [List<Command>]) -> Text {
+pub fn file_of(show: [List<DrawnLine>]) -> Text {
   var text = ""
-  for group in Group.all { text.add("group {group.name} = {group.lamps}\n") }
-  for number, commands in show {
+  for group in DrawnGroup.all { text.add("group {group.name} = {group.lamps}\n") }
+  for number, lines in show {
     text.add("cue {number}\n")
-    for command in commands {
-      items = [item_text(command.first)] + command.more.map(item_text)
-      text.add("{items.join(",")} @ {command.brightness.level}\n")
+    for line in lines {
+      items = [item_text(line.first)] + line.more.map(item_text)
+      text.add("{items.join(",")} @ {line.brightness.level}\n")
     }
   }
 
   text
 }
 
-fn item_text(item: Item) -> Text {
+fn item_text(item: DrawnItem) -> Text {
   match item {
     :range(a, b) => "{min(a, b)}-{max(a, b)}"
     :group(group) => group.name
