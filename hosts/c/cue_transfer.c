@@ -1,5 +1,9 @@
 // Converts a cue file from one desk to another, and prints the result, or else the channels that have
 // no place. This program keeps the files and the desks' profiles, and the library does the rest.
+//
+// Each call of the library that allocates gets a heap of its own, which holds its result. A plain call
+// would abort the process if memory ran out, and a cues_try_ call with no heap would keep what it had
+// taken.
 #include <errno.h>
 #include <stdarg.h>
 #include <stdio.h>
@@ -134,21 +138,30 @@ static cues_Decimal3OrNone cue_argument(const char *text) {
 typedef struct {
   const char *patch_path;  // NULL if there's no patch
   bool lists_unplaced;
-} Options;
+  const char *profiles_path, *source_name, *target_name, *show_path;
+  cues_Excerpt excerpt;
+} Arguments;
 
-// Returns the position of the first argument after the options.
-static int parse_options(int argc, char **argv, Options *options) {
+static Arguments parse_arguments(int argc, char **argv) {
+  Arguments arguments = {0};
   int at = 1;
   for (; at < argc && strncmp(argv[at], "--", 2) == 0; at++) {
-    if (strcmp(argv[at], "--patch") == 0 && !options->patch_path && at + 1 < argc) options->patch_path = argv[++at];
-    else if (strcmp(argv[at], "--unplaced") == 0 && !options->lists_unplaced) options->lists_unplaced = true;
+    if (strcmp(argv[at], "--patch") == 0 && !arguments.patch_path && at + 1 < argc) arguments.patch_path = argv[++at];
+    else if (strcmp(argv[at], "--unplaced") == 0 && !arguments.lists_unplaced) arguments.lists_unplaced = true;
     else quit(BAD_USAGE, "%s", USAGE);
   }
-  return at;
+
+  if (argc - at < 4 || argc - at > 6) quit(BAD_USAGE, "%s", USAGE);
+  arguments.profiles_path = argv[at++];
+  arguments.source_name = argv[at++];
+  arguments.target_name = argv[at++];
+  arguments.show_path = argv[at++];
+  if (at < argc) arguments.excerpt.first = cue_argument(argv[at++]);
+  if (at < argc) arguments.excerpt.last = cue_argument(argv[at++]);
+  return arguments;
 }
 
-// A plain call would abort the process if memory ran out, and a cues_try_ call with no heap would
-// keep what it had taken. So each call that allocates gets a heap of its own, which holds its result.
+// If the call didn't return, this frees its heap and quits, saying why.
 static void expect_returned(const char *path, cues_Heap *heap, cues_TryStatus status) {
   if (status == cues_RETURNED) return;
   cues_free_heap(heap);
@@ -177,32 +190,25 @@ static cues_Bytes read_patch(const char *path, const cues_Desk *source, const cu
 }
 
 int main(int argc, char **argv) {
-  Options options = {0};
-  int first = parse_options(argc, argv, &options);
-  char **arguments = argv + first;
-  int count = argc - first;
-  if (count < 4 || count > 6) quit(BAD_USAGE, "%s", USAGE);
-  cues_Excerpt excerpt = {0};
-  if (count > 4) excerpt.first = cue_argument(arguments[4]);
-  if (count > 5) excerpt.last = cue_argument(arguments[5]);
-  refuse_shared_pipe(arguments[0], options.patch_path, arguments[3]);
+  Arguments arguments = parse_arguments(argc, argv);
+  refuse_shared_pipe(arguments.profiles_path, arguments.patch_path, arguments.show_path);
 
-  cues_Bytes profiles = read_file(arguments[0]);
-  cues_Desk source = find_desk(arguments[0], profiles, arguments[1]);
-  cues_Desk target = find_desk(arguments[0], profiles, arguments[2]);
+  cues_Bytes profiles = read_file(arguments.profiles_path);
+  cues_Desk source = find_desk(arguments.profiles_path, profiles, arguments.source_name);
+  cues_Desk target = find_desk(arguments.profiles_path, profiles, arguments.target_name);
   free((void *)profiles.data);
 
   cues_Bytes patch = {0};
-  if (options.patch_path) patch = read_patch(options.patch_path, &source, &target);
+  if (arguments.patch_path) patch = read_patch(arguments.patch_path, &source, &target);
 
-  const char *path = arguments[3];
+  const char *path = arguments.show_path;
   cues_Bytes text = read_file(path);
 
   cues_Heap heap = {0};
   cues_TextOrProblem result;
-  cues_TryStatus status = options.lists_unplaced
-                              ? cues_try_list_unplaced(&heap, text, patch, &source, &target, &excerpt, &result)
-                              : cues_try_repatch(&heap, text, patch, &source, &target, &excerpt, &result);
+  cues_TryStatus status = arguments.lists_unplaced
+                              ? cues_try_list_unplaced(&heap, text, patch, &source, &target, &arguments.excerpt, &result)
+                              : cues_try_repatch(&heap, text, patch, &source, &target, &arguments.excerpt, &result);
   expect_returned(path, &heap, status);
   free((void *)text.data);
   free((void *)patch.data);
@@ -213,7 +219,7 @@ int main(int argc, char **argv) {
 
   if (result.ok.size > 0) {
     fwrite(result.ok.data, 1, result.ok.size, stdout);
-    if (options.lists_unplaced) putchar('\n');
+    if (arguments.lists_unplaced) putchar('\n');
   }
   if (fflush(stdout) != 0 || ferror(stdout)) quit(REFUSED, "can't write the cues: %s", strerror(errno));
   cues_free_heap(&heap);
