@@ -17,6 +17,25 @@ static const cues_Excerpt WHOLE_SHOW = {0};
 static cues_Bytes bytes_of(const char *data, size_t size) { return (cues_Bytes){(const uint8_t *)data, size}; }
 static cues_Bytes string(const char *text) { return bytes_of(text, strlen(text)); }
 
+// A file that's being written in memory.
+typedef struct {
+  FILE *file;
+  char *text;
+  size_t size;
+} Draft;
+
+static FILE *begin_draft(Draft *draft) {
+  draft->file = open_memstream(&draft->text, &draft->size);
+  EXPECT(draft->file);
+  return draft->file;
+}
+
+// The caller frees the result's data.
+static cues_Bytes finish_draft(Draft *draft) {
+  EXPECT(fclose(draft->file) == 0);
+  return bytes_of(draft->text, draft->size);
+}
+
 static bool is_only(cues_SettingList settings, uint32_t channel, uint8_t level) {
   return settings.size == 1 && settings.data[0].first == channel && settings.data[0].last == channel &&
          settings.data[0].level == level;
@@ -78,10 +97,8 @@ static uint8_t levels[CUES][CHANNELS];
 // Makes a show for CHANGE_DESK, and fills in `levels`. Its first cue has a line for every channel.
 // The caller frees the result's data.
 static cues_Bytes make_large_show(void) {
-  char *text;
-  size_t size;
-  FILE *file = open_memstream(&text, &size);
-  EXPECT(file);
+  Draft draft;
+  FILE *file = begin_draft(&draft);
   srand(1);
   for (int cue = 0; cue < CUES; cue++) {
     fprintf(file, "cue %d\n", cue);
@@ -94,8 +111,7 @@ static cues_Bytes make_large_show(void) {
       memset(&levels[cue][start], level, width);
     }
   }
-  EXPECT(fclose(file) == 0);
-  return bytes_of(text, size);
+  return finish_draft(&draft);
 }
 
 // Expects a file to have the large show's levels, from cue `first` to the end.
@@ -130,13 +146,10 @@ static void test_large_show(void) {
 
 // Makes a patch with a line for each channel. The caller frees the result's data.
 static cues_Bytes make_patch(const int *sources, const int *targets) {
-  char *text;
-  size_t size;
-  FILE *file = open_memstream(&text, &size);
-  EXPECT(file);
+  Draft draft;
+  FILE *file = begin_draft(&draft);
   for (int at = 0; at < CHANNELS; at++) fprintf(file, "%d > %d\n", sources[at], targets[at]);
-  EXPECT(fclose(file) == 0);
-  return bytes_of(text, size);
+  return finish_draft(&draft);
 }
 
 static void test_large_patch(void) {
@@ -166,10 +179,8 @@ static void test_large_patch(void) {
 // Each cue has `lines` lines at one level, and each line names every group `repeats` times. The
 // caller frees the result's data.
 static cues_Bytes make_group_show(int groups, int run, int cues, int lines, int repeats) {
-  char *text;
-  size_t size;
-  FILE *file = open_memstream(&text, &size);
-  EXPECT(file);
+  Draft draft;
+  FILE *file = begin_draft(&draft);
   for (int group = 0; group < groups; group++) {
     fprintf(file, "group wash%d = %d", group, group * run + 1);
     for (int at = group * run + 1; at < CHANNELS; at++)
@@ -183,8 +194,7 @@ static cues_Bytes make_group_show(int groups, int run, int cues, int lines, int 
       fprintf(file, " @ %d\n", 1 + cue % 100);
     }
   }
-  EXPECT(fclose(file) == 0);
-  return bytes_of(text, size);
+  return finish_draft(&draft);
 }
 
 // Expects each cue of such a show to light every channel at its level.
