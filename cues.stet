@@ -24,7 +24,8 @@ import ./text/writer { decimal_text, selection_text, write_cues }
 // show, and with no `last` it runs to the end.
 pub data Excerpt { first: CueNumber? = none, last: CueNumber? = none }
 
-// A cue lights a channel that the target desk doesn't have.
+// A cue lights a channel that the target desk doesn't have. It has the same fields as CueChannel,
+// which came later, with patches. Both stay, since C callers use both names.
 pub data MissingChannel { cue: CueNumber, channel: Channel }
 
 // A cue, and a channel in it that can't be patched.
@@ -87,16 +88,12 @@ export fn convert(text: [u8], source: Desk, target: Desk, excerpt: Excerpt = Exc
 
   // The reason that's given is true.
   claim if read_cues(text, source.channels) returns show and fails problem {
-    match problem {
-      :bad_line(_) | :bad_patch_line(_) | :displaced_channel(_) | :two_levels(_) => false
-      :no_such_cue(number) =>
-        (excerpt.first == number or excerpt.last == number) and not has_cue(show, number)
-      :backward_excerpt => excerpt.is_backward()
-      :missing_channel(missing) => excerpt.has(missing.cue)
-        and missing.channel > target.channels
-        and any at, cue in show {
-          cue.heading.number == missing.cue and level_in_show(show, at, source, missing.channel) > 0
-        }
+    if problem is :missing_channel(missing) {
+      excerpt.has(missing.cue) and missing.channel > target.channels and any at, cue in show {
+        cue.heading.number == missing.cue and level_in_show(show, at, source, missing.channel) > 0
+      }
+    } else {
+      excerpt.is_refused_for(problem, show)
     }
   }
 
@@ -300,6 +297,7 @@ spec fn Problem.refusal(self, target: Desk) -> Refusal? {
   }
 }
 
+// `problem` is about the excerpt, and is true of it.
 spec fn Excerpt.is_refused_for(self, problem: Problem, cues: [Cue<Command>]) -> Bool {
   match problem {
     :no_such_cue(number) => (@first == number or @last == number) and not has_cue(cues, number)
