@@ -1,31 +1,62 @@
 # Lighting Cue Transfer
 
-A library for C that rewrites lighting cue files between two kinds of desk. On a desk that stores
-**scenes**, a lamp that a cue doesn't mention goes dark. On one that stores **changes**, it keeps its
-level. After conversion, every channel has the same level in every cue. A **patch** can also move the
-levels to the other desk's channel numbers.
+This program rewrites a show's lighting cues so that they look the same on another desk. On a desk
+that stores **scenes**, a lamp that a cue doesn't mention goes dark. On one that stores **changes**, it
+keeps its level. So one file can play differently on the two, and after conversion every channel has
+the same level in every cue. A **patch** can also move the levels to the other desk's channel numbers.
 
-## Try it
+The work is done by a library, which is written in Stet and called from C. It comes with a small C
+program, `cue-transfer`.
+
+## Converting a show
+
+Build the library and the program from the top of this folder:
 
     stet release cues.stet --lib c -o out
     cc -O2 -iquote out hosts/c/cue_transfer.c out/cues_rt.c out/cues_try.c out/libcues.a -pthread -o out/cue-transfer
-    out/cue-transfer demo/desks.txt touring house demo/tour.cues 2.5 3
 
-That converts cues 2.5 to 3 from the `touring` desk to the `house` desk, and prints:
+This converts cues 2.5 to 3 of the demo's show, from the `touring` desk to the `house` desk:
 
+    $ out/cue-transfer demo/desks.txt touring house demo/tour.cues 2.5 3
     cue 2.5 fade 1/4.5
       20 @ 100
       1-2,4 @ 80
       5-8,12 @ 30
     cue 3 "Blackout"
 
-Leave out the last number to go on to the end, or both for the whole show. demo/desks.txt has the
-desks' profiles. Any file may be a pipe, begin with a UTF-8 byte order mark, and end its lines with
-LF, CR LF or CR. The program exits with 1 if it refuses a file, and 2 if its arguments are wrong.
-They're wrong if two of the files are the same pipe, even under different names, since one pipe can't
-be read twice.
+The program's arguments are:
+
+    cue-transfer [--patch FILE] [--unplaced] PROFILES SOURCE TARGET FILE [FIRST_CUE [LAST_CUE]]
+
+- `PROFILES` is a file that describes the desks, and `SOURCE` and `TARGET` name two of them.
+- `FILE` is the cue file, as the source desk has it. The converted cues go to standard output.
+- `FIRST_CUE` and `LAST_CUE` choose an **excerpt**, and have to be cues of the show. Leave out the last
+  to go on to the end, or both for the whole show.
+- `--patch` and `--unplaced` are described under "Repatching a show".
+
+Any file may be a pipe, begin with a UTF-8 byte order mark, and end its lines with LF, CR LF or CR.
+The program exits with 1 if it refuses a file, and with 2 if its arguments are wrong. They're wrong if
+two of the files are the same pipe, even under different names, since one pipe can't be read twice.
+
+## Desk profiles
+
+Each desk has one line, of the form `NAME scenes|changes highest|latest CHANNELS`. This is
+demo/desks.txt:
+
+    # name   stores   overlap  channels
+    touring  changes  latest   24
+    house    scenes   highest  24
+    studio   changes  highest  12
+    arena    changes  latest   600
+
+The third word is the desk's **overlap rule**. If one cue gives a channel several levels, it says
+whether the highest or the latest wins. A desk's channels are numbered from 1, and it may have up to
+4,294,967,295. A `#` begins a comment. Case matters in a profile, and only the profiles of the two
+desks that are used are checked.
 
 ## Cue files
+
+A cue file defines groups and lists cues, each with its lines of levels:
 
     # A comment runs to the end of its line.
     group front = 1-6
@@ -41,9 +72,8 @@ be read twice.
 - A **level** is a whole percent, `full` or `out`. It goes to a list of channels, ranges and groups.
 - A **group** lists channels and ranges. It's defined once, before it's used. Its name begins with a
   letter, and may go on with letters, digits, `_` and `.`. Every byte outside ASCII counts as a letter.
-- If a cue gives a channel several levels, the source desk's profile says whether the `highest` or
-  the `latest` wins.
-- Keywords and names ignore the case of A to Z. Lines may end with LF, CR LF or CR. Labels are UTF-8.
+- If a cue gives a channel several levels, the source desk's overlap rule decides.
+- Keywords and names ignore the case of A to Z. Labels are UTF-8.
 
 A written cue has one line for each level, brightest first, with channels joined into ranges. Groups
 are written as their channels, and comments are left out. For a desk that stores changes, the first
@@ -123,8 +153,14 @@ channels and ranges, but no groups. Blanks, comments, case and line ends are as 
 - Only LF, CR LF and CR end a line. What follows a U+2028 or a form feed in a comment is still comment.
 - Names are compared as bytes, ignoring the case of A to Z. So `bühne` and `BÜHNE` are two groups, and
   two Shift JIS names can be taken for one.
+- With a patch, the time grows with the number of cues times the number of patch lines. With a line for
+  each channel, two to a target, 800 cues on 2,048 channels take about 0.2 s, and 1,000 cues on 32,768
+  take about 5 s.
+- Memory grows with the result, so a 127 KB file that sets a scattered group in every cue can take 555 MB.
 
 ## Calling it from C
+
+The build writes the library's header to out/cues.h. This program converts a show of two cues:
 
 ```c
 #include <stdio.h>
@@ -187,91 +223,53 @@ free their results with `cues_drop_Text` or `cues_drop_SceneList`.
 Stet asks that a calling thread have just over 1 MB of stack. In practice 128 KB is enough for a very
 large cue, and 64 KB isn't.
 
-## What's proved, and what's tested
+## What's proved, and what's only tested
 
-A conversion has three steps: it reads the files, works out the new cues, and writes them as text.
-**The middle step is proved. Reading and writing are mostly only tested.** So the rules below take the
-cues and the patch as they were read, and describe the result just before it becomes text. They hold
-for every file, patch, pair of desks and excerpt, as long as the call finishes.
+A conversion reads the files, works out the new cues, and writes them as text. **The middle step is
+proved. Reading and writing are mostly only tested.** So the rules that are proved take the cues and
+the patch as they were read, and describe the result just before it becomes text.
 
-`cues_convert`:
+These are proved for every file, patch, pair of desks and excerpt, as long as the call finishes:
 
-- The result has just the cues asked for, in order, with their numbers, fades and labels.
-- Every channel has the same level in every cue. That holds for an excerpt too, whatever the target
-  desk had on stage before it, and whichever overlap rule the result is played by.
-- Overlaps are settled by the source desk's rule.
-- If the target stores changes, the first cue's only zero is one range over the whole desk, and comes
-  first. It's left out if the cue lights every channel.
-- Apart from that range, no converted cue names a channel twice.
-- After the first cue, a desk that stores changes is given exactly the channels that change.
-- A file that can be read is refused exactly when an end of the excerpt isn't a cue of the show, the
-  excerpt runs backward, or a cue asked for lights a channel that the target lacks. The `Problem`
-  that's returned is true of the file.
-
-`cues_repatch`:
-
-- The rules above on which cues are written, overlaps, the opening zeros and later changes hold here
-  too. What's written is in the target's numbers.
-- In every cue, each source channel's level is on every target that it goes to, and no other target is
-  lit. That holds for an excerpt too, whatever was on stage, and under either overlap rule.
-- A lit channel is left out only where the patch cuts it.
-- Files that can be read are refused exactly when the excerpt is bad, or a cue asked for lights a
-  channel with no place or gives a target two levels. The `Problem` names the earliest such cue, and
-  its lowest channel with no place, or else its lowest target with two levels. It only says that the
-  desk lacks a number if it does.
-
-`cues_list_unplaced`:
-
-- It lists exactly the channels with no place that the cues asked for light. Files that can be read are
-  refused only for a bad excerpt.
-- Cutting a channel takes no other's place away. So once the listed channels are cut, none is left to
-  list.
-
-`cues_read_scenes`:
-
-- A file that can be read gives one scene for each cue, with the levels that the cue states and
-  lights by that desk's own rules.
-- A channel counts as unmentioned only if the cue gives it no level, not even zero.
-
-Some steps of reading and writing are proved too:
-
-- A group has just the channels that are read for it. A line's level goes to every range that's read
-  on it and every member of the groups that it names, however many there are, and to nothing else.
-- Every `cue` line that's read becomes a cue. The cues' numbers rise, and no cue names a channel that
-  the source desk lacks.
-- The step that matches a patch line's two sides pairs them off in order, splits or shares, and finds
-  no match for any other counts.
-- Every cue number, fade and label that's to be written is one that the format can hold.
-- Putting a cue's levels in the order that they're written leaves the opening zeros first, and changes
-  no channel's level under either overlap rule.
-- No file makes the library's own code index out of range or overflow.
+- **Cues.** The result has just the cues asked for, in order, with their numbers, fades and labels.
+- **Levels.** In every cue, each source channel's level is on every target that it goes to, and no
+  other target is lit. That holds whatever was on stage, and whichever overlap rule the result is
+  played by. Overlaps are settled by the source's rule, and only a cut leaves out a lit channel.
+  In `cues_convert`, every channel keeps its number.
+- **Lines.** A desk that stores changes gets its opening zeros as one range that comes first, unless
+  the cue lights every channel. After that it gets exactly the channels that change. Apart from that
+  range, no cue names a channel twice.
+- **Refusals.** Files that can be read are refused exactly when the excerpt is bad, or a cue asked for
+  lights a channel with no place or gives a target two levels. The `Problem` is true of the files,
+  and `cues_repatch` names the earliest cue and the lowest channel, as described above.
+- **Unplaced channels.** The list has exactly the channels with no place that the cues asked for
+  light. Once they're cut, none is left. Files that can be read are refused only for a bad excerpt.
+- **Scenes.** `cues_read_scenes` gives the levels that each cue states and lights, by the desk's own
+  rules. A channel is unmentioned only if the cue gives it no level, not even zero.
+- **Parts of reading.** Every `cue` line that's read becomes a cue, their numbers rise, and none names
+  a channel that the source lacks. A group has just the channels that are read for it, and a level
+  goes to just the ranges and groups that are read on its line. The step that matches a patch line's
+  two sides pairs them off in order, splits or shares, and finds no match for any other counts.
+- **Parts of writing.** The format can hold every heading that's written. Ordering a cue's lines
+  leaves the opening zeros first, and changes no level under either overlap rule.
+- **Safety.** No file makes the library's own code index out of range or overflow.
 
 These are only tested:
 
-- Splitting a file into lines, accepting good lines and refusing bad ones. The tests try every byte at
-  several places in a line.
-- That each name, range, level, cue number, fade and label is read as it's written, with `out` as 0
-  and `full` as 100.
-- Keeping the groups from one line to the next, and putting each line under its cue. The tests have
-  5,000 groups, and a group of 5,000 members.
-- Reading a patch: that each line and cut takes effect, that uneven sides or a source that's named
-  twice are refused, which bad line is reported, and `cues_check_patch`.
-- Writing cues and the unplaced list as text, joining channels into ranges, and the words of a refusal.
-- That the target's overlap rule changes no byte of the text, and that the other lines go brightest
-  first.
-- That every call finishes.
-- That naming a group doesn't copy it. The tests name large groups thousands of times, in no more
-  memory than 50 times the file's size, but each of their cues lights just one range. Memory also grows
-  with the result, so a 127 KB file that sets a scattered group in every cue can take 555 MB.
-- That a call which runs out of memory gives it all back. The tests run the example above and the C
-  program out of memory at each request in turn. They also convert 100 cues of that 127 KB file in
-  300 MB, before and after the whole of it runs out.
-- The C program, its arguments and its profiles. It always converts with `cues_repatch`, with an empty
-  patch if it's given none.
-
-The tests compare conversions, patches, unplaced channels and scenes with a lamp-by-lamp model, on
-small generated shows and on shows with dozens of large groups. From C, they take 1,000 cues on 32,768
-channels there and back, with and without a patch that shuffles every channel, and convert a file of
-70,000 cues.
+- **Reading a show.** Good lines are accepted and bad ones refused, each word is read as it's written,
+  groups are kept from line to line, and each line goes under its cue.
+- **Reading a patch.** Each line and cut takes effect, and the first bad line is reported, by
+  `cues_check_patch` too. That includes uneven sides, and a source that's named twice.
+- **Writing.** The text says what the new cues, the unplaced list or the refusal say, with channels
+  joined into ranges and the brightest lines first. The target's overlap rule changes no byte of it.
+- **Time and memory.** Every call finishes, naming a group doesn't copy it, and a call that runs out of
+  memory gives it all back.
+- **The C program.** It reads its arguments and profiles as described above. It always converts with
+  `cues_repatch`, with an empty patch if it's given none.
 
 That a profile from C is valid is checked at run time, on every call.
+
+The tests compare the library with a lamp-by-lamp model on generated shows and patches. From C, they
+convert shows of up to 70,000 cues, shuffle 32,768 channels, and run the program and the example above
+out of memory at each request in turn. To check all of this, run `stet prove --thorough` and then
+`stet test --thorough --scripts`.

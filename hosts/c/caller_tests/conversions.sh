@@ -4,6 +4,16 @@ test_whole_show() {
   converts_the_tour $desks
 }
 
+test_readme_first_example() {
+  converts_four_ways $desks touring house $tour 2.5 3 <<END
+cue 2.5 fade 1/4.5
+  20 @ 100
+  1-2,4 @ 80
+  5-8,12 @ 30
+cue 3 "Blackout"
+END
+}
+
 test_empty_show() {
   converts_four_ways $desks house touring /dev/null </dev/null
 }
